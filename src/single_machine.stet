@@ -1,0 +1,23 @@
+// Scores the whole graph in one place, in the plainest way. The workers' results are checked
+// against this, so it deliberately shares none of their arithmetic.
+import ./graph { Endpoint, Link, Scores }
+
+// Returns the scores after one more round. An endpoint that isn't in `previous` is new.
+pub fn score_round(links: [Link], previous: Scores) -> Scores {
+  var total_fit = Map<Endpoint, Int>()
+  for link in links {
+    for end in link.ends() { total_fit.get_or_insert(end, 0) += link.fit }
+  }
+
+  var received = Map<Endpoint, Int>()
+  for link in links {
+    [seeker, vacancy] = link.ends()
+    for (from, to) in [(seeker, vacancy), (vacancy, seeker)] {
+      score = previous.get(from) else 10_000
+      received.get_or_insert(to, 0) += score * link.fit / total_fit[from]
+    }
+  }
+
+  for _, edit points in received { points = 1500 + points * 85 / 100 }
+  received
+}
