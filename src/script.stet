@@ -1,0 +1,71 @@
+// Reads a script, which says what happens to the job board and when it scores a round.
+import ./graph { Fit, Id, Link }
+
+pub type Command = arrive(Link) | rounds(Int)
+
+pub table Problem | message: Str {
+  unknown_command | "expected link or round"
+  bad_link        | "expected `link sN vN FIT`, with a fit from 1 to 100"
+  repeated_link   | "that seeker and vacancy are already linked"
+  bad_round       | "expected `round` or `round COUNT`, with a count of at least 1"
+  no_round        | "no round follows this line"
+}
+
+pub data Mistake { line_number: Int, problem: Problem }
+
+type Parser { commands: List<Command> = [], linked: Set<(Id, Id)> = Set() }
+
+pub fn parse(text: Str) -> List<Command> {
+  var parser = Parser {}, last_line_number = 0
+  for index, line in text.lines() {
+    words = line.cut('#').0.words().list()
+    if words.is_empty() { continue }
+    last_line_number = index + 1
+    parser.add_line(words) catch problem { fail Mistake { line_number: index + 1, problem } }
+  }
+
+  if parser.commands.last() is some(last) and last is not :rounds(_) {
+    fail Mistake { line_number: last_line_number, problem: :no_round }
+  }
+
+  parser.commands
+}
+
+fn Parser.add_line(edit self, words: [Str]) {
+  operands = words[1..]
+  match words[0] {
+    "link" => @add_link(parse_link(operands) else fail Problem.bad_link)
+    "round" => @commands.push(:rounds(parse_count(operands) else fail Problem.bad_round))
+    else => fail Problem.unknown_command
+  }
+}
+
+fn Parser.add_link(edit self, link: Link) {
+  if not @linked.add((link.seeker, link.vacancy)) { fail Problem.repeated_link }
+  @commands.push(:arrive(link))
+}
+
+fn parse_link(operands: [Str]) -> Link? {
+  [seeker, vacancy, fit] = operands else return none
+  Link {
+    seeker: try parse_number(try seeker.strip_prefix("s")),
+    vacancy: try parse_number(try vacancy.strip_prefix("v")),
+    fit: try Fit.of(try parse_number(fit)),
+  }
+}
+
+// A count that's left out is 1.
+fn parse_count(operands: [Str]) -> Int? {
+  match operands {
+    [] => 1
+    [count] => parse_positive(count)
+    else => none
+  }
+}
+
+fn parse_positive(word: Str) -> Int? {
+  number = try parse_number(word)
+  if number >= 1 { number } else { none }
+}
+
+fn parse_number(word: Str) -> Id? { Id.of(try word.parse_digits(10)) }
