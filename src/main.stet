@@ -9,13 +9,14 @@ import ./single_machine
 // Scores a job board's links on simulated workers, as a script directs.
 data Options {
   script: cli.FileOrDash,  // the script, or - for standard input
+  seed: Int = 1,           // the seed of every random choice
   top: Size = 5,           // list the N highest scores of each round
 }
 
 Options is cli.Cli { script as "SCRIPT" }
 
-fn read_script(file: cli.FileOrDash) -> List<Command> {
-  script.parse(io.reader_or_stdin(file.path()).read_all().utf8_lossy())
+fn read_script(file: cli.FileOrDash, seed: Int) -> List<Command> {
+  script.parse(io.reader_or_stdin(file.path()).read_all().utf8_lossy(), seed)
 }
 
 fn run(commands: [Command], options: Options) {
@@ -38,7 +39,7 @@ fn report_error(exit_code: u8, message: Str) -> u8 {
 
 fn main() -> u8 {
   options = cli.read<Options>("mirrors") catch e { return cli.report(e) }
-  commands = read_script(options.script) catch e {
+  commands = read_script(options.script, options.seed) catch e {
     return match e {
       script.Mistake(mistake) =>
         report_error(2, "line {mistake.line_number}: {mistake.problem.message}")

@@ -1,22 +1,32 @@
 // Reads a script, which says what happens to the job board and when it scores a round.
+import random
+import ./generate
 import ./graph { Fit, Id, Link }
 
 pub type Command = arrive(Link) | rounds(Int)
 
 pub table Problem | message: Str {
-  unknown_command | "expected link or round"
+  unknown_command | "expected link, generate or round"
   bad_link        | "expected `link sN vN FIT`, with a fit from 1 to 100"
   repeated_link   | "that seeker and vacancy are already linked"
+  bad_generate    | "expected `generate SEEKERS VACANCIES`, with counts of at least 1"
+  no_more_ids     | "the new seekers' numbers would be too large"
   bad_round       | "expected `round` or `round COUNT`, with a count of at least 1"
   no_round        | "no round follows this line"
 }
 
 pub data Mistake { line_number: Int, problem: Problem }
 
-type Parser { commands: List<Command> = [], linked: Set<(Id, Id)> = Set() }
+type Parser {
+  commands: List<Command> = [],
+  linked: Set<(Id, Id)> = Set(),
+  last_seeker: Id = 0,
+  rng: random.Rng,
+}
 
-pub fn parse(text: Str) -> List<Command> {
-  var parser = Parser {}, last_line_number = 0
+// The seed decides which links `generate` makes up.
+pub fn parse(text: Str, seed: Int) -> List<Command> {
+  var parser = Parser { rng: random.new(seed) }, last_line_number = 0
   for index, line in text.lines() {
     words = line.cut('#').0.words().list()
     if words.is_empty() { continue }
@@ -35,6 +45,7 @@ fn Parser.add_line(edit self, words: [Str]) {
   operands = words[1..]
   match words[0] {
     "link" => @add_link(parse_link(operands) else fail Problem.bad_link)
+    "generate" => @add_generated(operands)
     "round" => @commands.push(:rounds(parse_count(operands) else fail Problem.bad_round))
     else => fail Problem.unknown_command
   }
@@ -42,7 +53,16 @@ fn Parser.add_line(edit self, words: [Str]) {
 
 fn Parser.add_link(edit self, link: Link) {
   if not @linked.add((link.seeker, link.vacancy)) { fail Problem.repeated_link }
+  @last_seeker = max(@last_seeker, link.seeker)
   @commands.push(:arrive(link))
+}
+
+fn Parser.add_generated(edit self, operands: [Str]) {
+  [first, second] = operands else fail Problem.bad_generate
+  seekers = parse_positive(first) else fail Problem.bad_generate
+  vacancies = parse_positive(second) else fail Problem.bad_generate
+  if @last_seeker.checked_add(seekers) is none { fail Problem.no_more_ids }
+  for link in generate.links(edit @rng, @last_seeker, seekers, vacancies) { @add_link(link) }
 }
 
 fn parse_link(operands: [Str]) -> Link? {
