@@ -1,0 +1,22 @@
+const popular = Endpoint.vacancy(1)
+
+test "the master is the holder with the most links, and then the lowest number" {
+  var directory = Directory()
+  expect directory.roster(popular) is none
+  directory.record(popular, 3, Holding { links: 2, fit: 20 })
+  directory.record(popular, 1, Holding { links: 1, fit: 5 })
+  expect directory.roster(popular) == Roster { master: 3, holders: [3, 1], links: 3, fit: 25 }
+  directory.record(popular, 1, Holding { links: 2, fit: 6 })
+  expect directory.roster(popular) == Roster { master: 1, holders: [3, 1], links: 4, fit: 26 }
+}
+
+test "a master that gives up its last link is replaced, and that is reported once" {
+  var directory = Directory()
+  directory.record(popular, 1, Holding { links: 5, fit: 50 })
+  directory.record(popular, 2, Holding { links: 1, fit: 7 })
+  expect directory.take_changes().size == 1
+  directory.record(popular, 1, Holding {})
+  expect directory.take_changes()
+    == [(popular, Roster { master: 2, holders: [2], links: 1, fit: 7 })]
+  expect directory.take_changes().is_empty()
+}
