@@ -1,0 +1,76 @@
+// Chooses a worker for each arriving link.
+import ./directory { Roster }
+import ./graph { Endpoint, Link }
+import ./plan { WorkerId }
+
+// An endpoint is popular once it has more than this many links for each worker.
+const popular_links_per_worker = 2
+
+pub data Load { worker: WorkerId, links: Int }
+
+// Where an endpoint is held, and how many links it has in all.
+data Spread { holders: Set<WorkerId> = Set(), links: Int = 0 }
+
+// What the worker that places a wave of links knows. Only one worker places at a time, and it
+// records its own choices, so this is never out of date.
+pub type Placer { limit: Int, loads: List<Load>, spreads: Map<Endpoint, Spread> }
+
+pub fn Placer.new(limit: Int, take loads: List<Load>, rosters: [(Endpoint, Roster)]) -> Placer {
+  var spreads = Map<Endpoint, Spread>()
+  for (endpoint, roster) in rosters {
+    spreads[endpoint] = Spread { holders: Set.of(roster.holders), links: roster.links }
+  }
+
+  Placer { limit, loads, spreads }
+}
+
+pub fn Placer.place(edit self, link: Link) -> WorkerId {
+  [seeker, vacancy] = link.ends()
+  unheld = Spread {}
+  at = choose(@loads, @limit, @spreads.get(seeker) else unheld, @spreads.get(vacancy) else unheld)
+    else panic("the limit leaves room for every link")
+  worker = @loads[at].worker
+  @loads[at].links += 1
+  for end in [seeker, vacancy] {
+    edit spread = @spreads.get_or_insert(end, Spread {})
+    spread.holders.add(worker)
+    spread.links += 1
+  }
+
+  worker
+}
+
+// Returns a position in `loads`, or none if no worker has room.
+fn choose(loads: [Load], limit: Int, seeker: Spread, vacancy: Spread) -> Int? {
+  // The link is only refused if nobody has room, and never goes to a worker that has none.
+  claim (result is none) == every load in loads { load.links >= limit }
+  claim if result is some(at) { 0 <= at < loads.size and loads[at].links < limit }
+
+  // If a worker with room holds both endpoints, then so does the chosen one.
+  claim every load in loads {
+    if load.links < limit and seeker.holders.has(load.worker) and vacancy.holders.has(load.worker) {
+      result is some(at)
+        and seeker.holders.has(loads[at].worker)
+        and vacancy.holders.has(loads[at].worker)
+    }
+  }
+
+  popular = popular_links_per_worker * loads.size
+  at = try loads.find_min_by(load => {
+    (load.links >= limit, rank(load.worker, seeker, vacancy, popular), load.links, load.worker)
+  })
+
+  if loads[at].links < limit { at } else { none }
+}
+
+// A lower rank is better. When an endpoint has to be mirrored, it should be the more popular one,
+// since later links will reuse that mirror. A popular endpoint attracts nothing by itself, or its
+// links would fill one worker after another.
+fn rank(worker: WorkerId, seeker: Spread, vacancy: Spread, popular: Int) -> Int {
+  match (seeker.holders.has(worker), vacancy.holders.has(worker)) {
+    (true, true) => 0
+    (true, false) if seeker.links <= popular => if seeker.links <= vacancy.links { 1 } else { 2 }
+    (false, true) if vacancy.links <= popular => if vacancy.links < seeker.links { 1 } else { 2 }
+    else => 3
+  }
+}
