@@ -1,0 +1,69 @@
+// Delivers each batch exactly once over a network that loses, repeats and reorders packets. A batch
+// is sent again until it's acknowledged, and is filed by its step and sender, so a repeat changes
+// nothing.
+import ./protocol { Address, Batch, Entry, Packet }
+
+// What a node has to send in one step.
+pub type Mail { entries: Map<Address, List<Entry>> = Map() }
+
+pub fn Mail.new() -> Mail { Mail {} }
+
+pub fn Mail.post(edit self, to: Address, take entry: Entry) {
+  @entries.get_or_insert(to, []).push(entry)
+}
+
+pub data Letter { step: Int, from: Address, batch: Batch }
+
+pub type Mailbox {
+  pub readonly address: Address,
+  pub readonly step: Int = 0,
+  unacknowledged: Map<Address, Batch> = Map(),
+  inbox: Map<(Int, Address), Batch> = Map(),
+}
+
+pub fn Mailbox.new(address: Address) -> Mailbox { Mailbox { address } }
+
+// Moves on to a later step, and returns what was sent in the one just before it. That's in the
+// order of the senders, so the network's timing can't affect what a node does.
+pub fn Mailbox.open(edit self, step: Int) -> List<Letter> {
+  require step > @step
+
+  letters = @inbox.map((key, batch) => Letter { step: key.0, from: key.1, batch })
+
+  // A quick sender's batch for this step may be here already.
+  @inbox.retain((key, _) => key.0 >= step)
+  @unacknowledged.clear()
+  @step = step
+  letters.filter(letter => letter.step == step - 1).sorted_by(letter => letter.from)
+}
+
+// Mail that a node addresses to itself never reaches the network.
+pub fn Mailbox.send(edit self, take mail: Mail) {
+  for (to, entries) in (take mail.entries).into_list() {
+    batch = Frozen.of(entries)
+    if to == @address { @inbox[(@step, to)] = batch } else { @unacknowledged[to] = batch }
+  }
+}
+
+// The batches to send, or to send again.
+pub fn Mailbox.outgoing(self) -> List<Packet> {
+  @unacknowledged.map((to, batch) => Packet {
+    from: @address,
+    to,
+    step: @step,
+    body: :batch(batch),
+  })
+}
+
+pub fn Mailbox.is_settled(self) -> Bool { @unacknowledged.is_empty() }
+
+// Files a batch, and returns its acknowledgment.
+pub fn Mailbox.accept(edit self, from: Address, step: Int, batch: Batch) -> Packet {
+  if step >= @step { @inbox[(step, from)] = batch }
+  Packet { from: @address, to: from, step, body: :ack }
+}
+
+// Returns true if this was the last acknowledgment that the step was waiting for.
+pub fn Mailbox.acknowledge(edit self, from: Address, step: Int) -> Bool {
+  step == @step and @unacknowledged.swap_remove(from) is not none and @is_settled()
+}

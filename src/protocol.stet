@@ -1,0 +1,51 @@
+// Everything that the board and the workers say to each other.
+//
+// A round is a series of numbered steps. The board starts each one with `go`. A worker then reads
+// the mail that was sent in the step before, does the task, and sends one batch to each node that
+// it has something for. It's `busy` until those are acknowledged, and then `done`. When every
+// worker is done, the board starts the next step.
+import ./directory { Roster }
+import ./graph { Endpoint, Link }
+import ./plan { Plan, WorkerId }
+import ./scoring { Partial }
+import ./shard { Holding, Parcel }
+
+// A worker's number, or the board's address.
+pub type Address = Int
+
+pub const board_address = 0
+
+pub type Task =
+  | begin(Plan)
+  | receive           // Nothing but taking in mail. The board hands a wave of links to a placer.
+  | look_up           // The placer asks the homes who holds its links' endpoints.
+  | answer(WorkerId)  // The homes answer that placer, and everyone tells it their load.
+  | place             // The placer sends each link to a worker.
+  | announce          // Workers tell the homes which of their holdings have changed.
+  | appoint           // The homes send each changed roster to its holders.
+  | gather            // Mirrors send their partial scores to the masters.
+  | apply             // Masters work out the new scores, for their mirrors and the board.
+  | finish            // Workers tell the board which links they've gained.
+
+// An endpoint's result for a round, from its master.
+pub data Verdict { score: Int, links: Int, mirrors: Int }
+
+// One item in a batch.
+pub type Entry =
+  | arrival(Parcel)  // a link to place
+  | link(Parcel)     // a link to keep
+  | lookup(Endpoint)
+  | found(Endpoint, Roster)
+  | load(Int)
+  | holding(Endpoint, Holding)
+  | roster(Endpoint, Roster)
+  | partial(Endpoint, Partial)
+  | score(Endpoint, Int)
+  | verdict(Endpoint, Verdict)
+  | receipt(Link)
+
+pub type Batch = Frozen<List<Entry>>
+
+pub type Body = go(Task) | busy | done | batch(Batch) | ack
+
+pub data Packet { from: Address, to: Address, step: Int, body: Body }
