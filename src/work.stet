@@ -1,0 +1,137 @@
+// What a worker knows, and what it does in each step of a round. It sees only its own state and its
+// mail.
+import ./directory { Directory, Roster }
+import ./graph { Endpoint, Link }
+import ./mailbox { Letter, Mail }
+import ./placement { Load, Placer }
+import ./plan { Plan, WorkerId }
+import ./protocol { Address, Task, Verdict, board_address }
+import ./scoring { Partials, Standing, Standings }
+import ./shard { Parcel, Shard }
+
+pub type Work {
+  id: WorkerId,
+  pub readonly plan: Plan,
+  pub readonly shard: Shard = Shard(),
+  // The roster of each endpoint that's held here, as of the last `appoint`.
+  pub readonly rosters: Map<Endpoint, Roster> = Map(),
+  directory: Directory = Directory(),
+  wave: List<Parcel> = [],    // The links that this worker has been given to place.
+  gained: Set<Link> = Set(),  // The links that have come here in this round.
+}
+
+// The part of the mail that only matters to the step that reads it.
+type Input {
+  lookups: List<(Address, Endpoint)> = [],
+  found: List<(Endpoint, Roster)> = [],
+  loads: List<Load> = [],
+  partials: Partials = Map(),
+}
+
+pub fn Work.new(id: WorkerId, plan: Plan) -> Work { Work { id, plan } }
+
+pub fn Work.perform(edit self, task: Task, letters: [Letter]) -> Mail {
+  input = @read(letters)
+  var mail = Mail()
+  match task {
+    :begin(plan) => @plan = plan
+    :receive => {}
+    :look_up => @look_up(edit mail)
+    :answer(placer) => @answer(placer, input, edit mail)
+    :place => @place(input, edit mail)
+    :announce => @announce(edit mail)
+    :appoint => @appoint(edit mail)
+    :gather => @gather(edit mail)
+    :apply => @apply(input, edit mail)
+    :finish => @finish(edit mail)
+  }
+
+  mail
+}
+
+fn Work.read(edit self, letters: [Letter]) -> Input {
+  var input = Input {}
+  for letter in letters {
+    for entry in letter.batch.value {
+      match entry {
+        :arrival(parcel) => @wave.push(parcel)
+        :link(parcel) => {
+          @shard.add(parcel)
+          @gained.add(parcel.link)
+        }
+        :holding(endpoint, holding) => @directory.record(endpoint, letter.from, holding)
+        :roster(endpoint, roster) => @rosters[endpoint] = roster
+        :score(endpoint, score) => @shard.set_score(endpoint, score)
+        :lookup(endpoint) => input.lookups.push((letter.from, endpoint))
+        :found(endpoint, roster) => input.found.push((endpoint, roster))
+        :load(links) => input.loads.push(Load { worker: letter.from, links })
+        :partial(endpoint, partial) => scoring.add(edit input.partials, endpoint, partial)
+        :verdict(_, _) | :receipt(_) => panic("a worker got the board's mail")
+      }
+    }
+  }
+
+  input
+}
+
+fn Work.look_up(self, edit mail: Mail) {
+  var asked = Set<Endpoint>()
+  for parcel in @wave {
+    for end in parcel.link.ends() {
+      if asked.add(end) { mail.post(@plan.home(end), :lookup(end)) }
+    }
+  }
+}
+
+fn Work.answer(self, placer: WorkerId, input: Input, edit mail: Mail) {
+  mail.post(placer, :load(@shard.links.size))
+  for (asker, endpoint) in input.lookups {
+    if @directory.roster(endpoint) is some(roster) { mail.post(asker, :found(endpoint, roster)) }
+  }
+}
+
+fn Work.place(edit self, input: Input, edit mail: Mail) {
+  var placer = Placer(@plan.limit, input.loads, input.found)
+  for parcel in @wave { mail.post(placer.place(parcel.link), :link(parcel)) }
+  @wave.clear()
+}
+
+fn Work.announce(edit self, edit mail: Mail) {
+  for (endpoint, holding) in @shard.take_changes() {
+    mail.post(@plan.home(endpoint), :holding(endpoint, holding))
+  }
+}
+
+fn Work.appoint(edit self, edit mail: Mail) {
+  for (endpoint, roster) in @directory.take_changes() {
+    for holder in roster.holders { mail.post(holder, :roster(endpoint, roster)) }
+  }
+}
+
+fn Work.gather(self, edit mail: Mail) {
+  var standings: Standings = Map()
+  for endpoint, replica in @shard.replicas {
+    standings[endpoint] = Standing { score: replica.score, fit: @rosters[endpoint].fit }
+  }
+
+  for endpoint, partial in scoring.gather(@shard.links.keys(), standings) {
+    mail.post(@rosters[endpoint].master, :partial(endpoint, partial))
+  }
+}
+
+fn Work.apply(self, input: Input, edit mail: Mail) {
+  for endpoint, total in input.partials {
+    roster = @rosters[endpoint]
+    if roster.master != @id { panic("a partial score went to a mirror") }
+    if total.links != roster.links { panic("an endpoint's links weren't each counted once") }
+    score = scoring.next_score(total.points)
+    for holder in roster.holders { mail.post(holder, :score(endpoint, score)) }
+    verdict = Verdict { score, links: total.links, mirrors: roster.holders.size - 1 }
+    mail.post(board_address, :verdict(endpoint, verdict))
+  }
+}
+
+fn Work.finish(edit self, edit mail: Mail) {
+  for link in @gained { mail.post(board_address, :receipt(link)) }
+  @gained.clear()
+}
