@@ -1,0 +1,46 @@
+// How a worker answers each packet. It has no timer: the board repeats `go` until everyone is done,
+// and that's when a worker sends its batches again.
+import ./mailbox { Mailbox }
+import ./plan { Plan, WorkerId }
+import ./protocol { Packet, Task, board_address }
+import ./work { Work }
+
+pub type Worker {
+  mailbox: Mailbox,
+  pub readonly work: Work? = none,  // This is none until the worker's first round.
+}
+
+pub fn Worker.new(id: WorkerId) -> Worker { Worker { mailbox: Mailbox(id) } }
+
+// Returns the packets to send.
+pub fn Worker.receive(edit self, packet: Packet) -> List<Packet> {
+  match packet.body {
+    :go(task) => {
+      if packet.step < @mailbox.step { return [] }
+      is_repeat = packet.step == @mailbox.step
+      if not is_repeat { @perform(packet.step, task) }
+      var packets = @mailbox.outgoing()
+      if is_repeat or packets.is_empty() { packets.push(@status()) }
+      packets
+    }
+    :batch(batch) => [@mailbox.accept(packet.from, packet.step, batch)]
+    :ack => if @mailbox.acknowledge(packet.from, packet.step) { [@status()] } else { [] }
+    :busy | :done => panic("a worker got another's status")
+  }
+}
+
+fn Worker.perform(edit self, step: Int, task: Task) {
+  letters = @mailbox.open(step)
+  if task is :begin(plan) and @work is none { @work = Work(@mailbox.address, plan) }
+  edit work = @work else panic("a round starts with `begin`")
+  @mailbox.send(work.perform(task, letters))
+}
+
+fn Worker.status(self) -> Packet {
+  Packet {
+    from: @mailbox.address,
+    to: board_address,
+    step: @mailbox.step,
+    body: if @mailbox.is_settled() { :done } else { :busy },
+  }
+}
