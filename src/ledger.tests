@@ -1,0 +1,28 @@
+import ./protocol { Entry }
+
+const link = Link { seeker: 1, vacancy: 1, fit: 50 }
+
+// What a worker reports if it has gained `link`, and scored its seeker 7 and its vacancy 8.
+fn reports_from(worker: WorkerId) -> Reports {
+  entries: List<Entry> = [
+    :verdict(:seeker(1), Verdict { score: 7, links: 1, mirrors: 0 }),
+    :verdict(:vacancy(1), Verdict { score: 8, links: 1, mirrors: 0 }),
+    :receipt(link),
+  ]
+
+  var reports = Reports()
+  reports.read(Letter { step: 1, from: worker, batch: Frozen.of(entries) })
+  reports
+}
+
+test "an arriving link carries its endpoints' published scores" {
+  var ledger = Ledger()
+  ledger.add(link)
+  expect ledger.unplaced() == [Parcel { link, seeker_score: 10_000, vacancy_score: 10_000 }]
+  expect ledger.commit(reports_from(3)) == Changes { placed: 1 }
+  expect ledger.owners[link] == 3
+
+  next = Link { ..link, seeker: 2 }
+  ledger.add(next)
+  expect ledger.unplaced() == [Parcel { link: next, seeker_score: 10_000, vacancy_score: 8 }]
+}
