@@ -1,0 +1,127 @@
+// The job board, which calls the steps of each round and publishes its scores. It doesn't decide
+// where a link goes, who is a master or what a score is.
+import ./graph { Link }
+import ./ledger { Changes, Ledger, Reports }
+import ./mailbox { Mail, Mailbox }
+import ./network
+import ./plan { Plan, WorkerId }
+import ./protocol { Packet, Task, board_address }
+import ./shard { Parcel }
+
+// Long enough for a `go`, a batch, its acknowledgment and a `done`.
+const retry_interval = 4 * network.max_delay
+
+// A step, and what the board itself sends in it.
+data Order { task: Task, mail: Mail = Mail() }
+
+// A round that's under way.
+type Attempt {
+  plan: Plan,
+  orders: Deque<Order>,  // The first is the current step.
+  waiting_for: Set<WorkerId> = Set(),
+  reports: Reports = Reports(),
+}
+
+pub data Outcome { plan: Plan, changes: Changes }
+
+pub type Board {
+  slack: u16,
+  pub readonly members: List<WorkerId>,
+  pub readonly ledger: Ledger = Ledger(),
+  pub readonly deadline: Int = 0,         // When to call `time_out`.
+  pub readonly outcome: Outcome? = none,  // This is none until the latest round has finished.
+  round: Int = 0,
+  mailbox: Mailbox = Mailbox(board_address),
+  attempt: Attempt? = none,
+}
+
+pub fn Board.new(take members: List<WorkerId>, slack: u16) -> Board { Board { members, slack } }
+
+pub fn Board.add_link(edit self, link: Link) {
+  require @attempt is none
+
+  @ledger.add(link)
+}
+
+// This, `receive` and `time_out` return the packets to send.
+pub fn Board.start_round(edit self, now: Int) -> List<Packet> {
+  @round += 1
+  @outcome = none
+  @start_attempt(now)
+}
+
+pub fn Board.receive(edit self, packet: Packet, now: Int) -> List<Packet> {
+  if packet.body is :batch(batch) { return [@mailbox.accept(packet.from, packet.step, batch)] }
+  if packet.step != @mailbox.step { return [] }
+  edit attempt = @attempt else return []
+  match packet.body {
+    :ack => _ = @mailbox.acknowledge(packet.from, packet.step)
+    :done => attempt.waiting_for.swap_remove(packet.from)
+    :busy => {}
+    :go(_) | :batch(_) => panic("only the board says go, and a batch was handled above")
+  }
+
+  if not attempt.waiting_for.is_empty() or not @mailbox.is_settled() { return [] }
+  attempt.orders.pop_front()
+  @start_step(now)
+}
+
+pub fn Board.time_out(edit self, now: Int) -> List<Packet> { @call_step(now) }
+
+fn Board.start_attempt(edit self, now: Int) -> List<Packet> {
+  limit = plan.limit_for(@ledger.link_count(), @members.size, @slack)
+  round_plan = Plan { round: @round, members: @members, limit }
+  @attempt = Attempt { plan: round_plan, orders: agenda(round_plan, @ledger.unplaced()) }
+  @start_step(now)
+}
+
+// The steps of one round.
+fn agenda(round_plan: Plan, unplaced: [Parcel]) -> Deque<Order> {
+  var orders = Deque<Order>()
+  add_steps(edit orders, [:begin(round_plan)])
+
+  // The workers take turns to place, and none is handed more links than it could hold.
+  var turn = round_plan.round - 1
+  for wave in unplaced.chunks(max(round_plan.limit, 1)) {
+    placer = round_plan.members[turn % round_plan.members.size]
+    turn += 1
+    var mail = Mail()
+    for parcel in wave { mail.post(placer, :arrival(parcel)) }
+    orders.push_back(Order { task: :receive, mail })
+    add_steps(edit orders, [:look_up, :answer(placer), :place, :announce])
+  }
+
+  add_steps(edit orders, [:appoint, :gather, :apply, :finish])
+  orders
+}
+
+fn add_steps(edit orders: Deque<Order>, tasks: [Task]) {
+  for task in tasks { orders.push_back(Order { task }) }
+}
+
+// Finishes the round if it has no steps left.
+fn Board.start_step(edit self, now: Int) -> List<Packet> {
+  edit attempt = @attempt else panic("a round is under way")
+  for letter in @mailbox.open(@mailbox.step + 1) { attempt.reports.read(letter) }
+  edit order = attempt.orders.first() else {
+    @publish()
+    return []
+  }
+
+  @mailbox.send(replace(edit order.mail, Mail()))
+  attempt.waiting_for = Set.of(@members)
+  @call_step(now)
+}
+
+fn Board.call_step(edit self, now: Int) -> List<Packet> {
+  attempt = @attempt else panic("a round is under way")
+  @deadline = now + retry_interval
+  @mailbox.outgoing() + @members.map(to => {
+    Packet { from: board_address, to, step: @mailbox.step, body: :go(attempt.orders[0].task) }
+  })
+}
+
+fn Board.publish(edit self) {
+  var attempt = @attempt.take() else panic("a round is under way")
+  @outcome = Outcome { changes: @ledger.commit(take attempt.reports), plan: attempt.plan }
+}
