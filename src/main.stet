@@ -1,16 +1,24 @@
 import cli
 import io
 import system
-import ./graph { Link, Scores }
+import ./cluster { Cluster, Setup }
+import ./network { Faults, Percent }
 import ./report
 import ./script { Command }
-import ./single_machine
+import ./single_machine { SingleMachine }
+
+type Workers = Int where it >= 1, "has to be at least 1"
 
 // Scores a job board's links on simulated workers, as a script directs.
 data Options {
   script: cli.FileOrDash,  // the script, or - for standard input
+  workers: Workers = 4,    // start with N workers
+  slack: u16 = 20,         // let a worker hold N percent more than an even share
+  loss: Percent = 0,       // lose N percent of the packets
+  repeats: Percent = 0,    // deliver N percent of the packets twice
   seed: Int = 1,           // the seed of every random choice
-  top: Size = 5,           // list the N highest scores of each round
+  top: Size = 3,           // list the N highest scores of each round
+  all: Bool,               // list every score
 }
 
 Options is cli.Cli { script as "SCRIPT" }
@@ -20,17 +28,32 @@ fn read_script(file: cli.FileOrDash, seed: Int) -> List<Command> {
 }
 
 fn run(commands: [Command], options: Options) {
-  var links = List<Link>(), scores: Scores = Map(), round = 0
+  var cluster = Cluster(Setup {
+    workers: options.workers,
+    slack: options.slack,
+    faults: Faults { loss: options.loss, repeats: options.repeats },
+    seed: options.seed,
+  })
+
+  var reference = SingleMachine()
   for command in commands {
     match command {
-      :arrive(link) => links.push(link)
-      :rounds(count) => for _ in 0..count {
-        round += 1
-        scores = single_machine.score_round(links, scores)
-        io.write_stdout("round {round}\n{report.score_lines(scores, options.top)}")
+      :arrive(link) => {
+        cluster.add_link(link)
+        reference.add_link(link)
       }
+      :rounds(count) => for _ in 0..count { run_round(edit cluster, edit reference, options) }
     }
   }
+}
+
+fn run_round(edit cluster: Cluster, edit reference: SingleMachine, options: Options) {
+  round = cluster.run_round()
+  reference.run_round()
+  ledger = cluster.board.ledger
+  if ledger.scores() != reference.scores { panic("the scores differ from a single machine's") }
+  top = if options.all { ledger.results.size } else { options.top }
+  io.write_stdout(report.describe(round, ledger, top))
 }
 
 fn report_error(exit_code: u8, message: Str) -> u8 {

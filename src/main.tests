@@ -7,11 +7,43 @@ fn with_tool(scene: fn()) {
   scenarios.run(main, autostart: false, files: [("tiny", tiny)], scene)
 }
 
-test "prints the highest scores of each round" with scenarios {
+test "prints each round's mirrors, traffic and highest scores" with scenarios {
   with_tool(() => {
-    expected = "round 1\n  v1 15666\n  s1 15100\nround 2\n  v1 14221\n  s1 13172\n"
-    expect run_command("tiny --top 2") == CommandResult { stdout: expected }
-    expect run_command("- --top 2", input: tiny) == CommandResult { stdout: expected }
+    expected = """
+      round 1: 2 workers, 3 links, 4 endpoints, 1 mirror
+        links    3 placed
+        loads    w1=2 w2=1 (limit 2)
+        traffic  92 packets in 159 ticks, 0 lost, 0 repeated
+        entries  3 link, 11 directory, 1 partial, 1 update, 7 result
+        scores   the same as a single machine's
+          v1          15666  2 links, master w1, 1 mirror
+          s1          15100  2 links, master w1, 0 mirrors
+      round 2: 2 workers, 3 links, 4 endpoints, 1 mirror
+        links    0 placed
+        loads    w1=2 w2=1 (limit 2)
+        traffic  28 packets in 47 ticks, 0 lost, 0 repeated
+        entries  0 link, 0 directory, 1 partial, 1 update, 4 result
+        scores   the same as a single machine's
+          v1          14221  2 links, master w1, 1 mirror
+          s1          13172  2 links, master w1, 0 mirrors
+
+      """
+    expect run_command("tiny --workers 2 --top 2") == CommandResult { stdout: expected }
+    expect run_command("- --workers 2 --top 2", input: tiny) == CommandResult { stdout: expected }
+  })
+}
+
+test "--all lists every score" with scenarios {
+  with_tool(() => {
+    lines = run_command("tiny --all --loss 20 --repeats 20").stdout.lines().map(line => copy line)
+    expect lines.last_items(4).map(line => line.words().list()[..2].join(" "))
+      == ["v1 14221", "s1 13172", "s2 6826", "v2 5778"]
+  })
+}
+
+test "an option that's out of range is refused" with scenarios {
+  with_tool(() => {
+    expect run_command("tiny {each("--workers 0", "--loss 101", "--slack=-1")}").exit_code == 2
   })
 }
 

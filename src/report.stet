@@ -1,14 +1,62 @@
 // The text that the command prints for each round.
-import ./graph { Scores }
+import ./cluster { Round }
+import ./ledger { Ledger }
 
-// Lists the `top` highest scores. Ties go to vacancies, and then to the lower number.
-pub fn score_lines(scores: Scores, top: Size) -> Text {
-  ranked = scores.entry_list().sorted_by(entry => match entry.key {
-    :vacancy(id) => (-entry.value, 0, id)
-    :seeker(id) => (-entry.value, 1, id)
+// Lists the `top` highest scores, which the caller has compared with a single machine's.
+pub fn describe(round: Round, ledger: Ledger, top: Size) -> Text {
+  lines = link_lines(round, ledger) + traffic_lines(round) + score_lines(ledger, top)
+  "{headline(round, ledger)}\n{lines.join("\n")}\n"
+}
+
+fn counted(count: Int, noun: Str) -> Text {
+  if count == 1 { "1 {noun}" } else { "{count} {noun}s" }
+}
+
+fn headline(round: Round, ledger: Ledger) -> Text {
+  plan = round.outcome.plan
+  counts = [
+    counted(plan.members.size, "worker"),
+    counted(ledger.owners.size, "link"),
+    counted(ledger.results.size, "endpoint"),
+    counted(ledger.results.values().sum(result => result.verdict.mirrors), "mirror"),
+  ]
+
+  "round {plan.round}: {counts.join(", ")}"
+}
+
+fn link_lines(round: Round, ledger: Ledger) -> List<Text> {
+  plan = round.outcome.plan
+  changes = round.outcome.changes
+  var loads = Map.of(plan.members, id => (id, 0))
+  for _, owner in ledger.owners { loads[owner] += 1 }
+  each_load = loads.map((id, load) => "w{id}={load}").join(" ")
+  ["  links    {changes.placed} placed", "  loads    {each_load} (limit {plan.limit})"]
+}
+
+fn traffic_lines(round: Round) -> List<Text> {
+  traffic = round.traffic
+  [
+    "  traffic  {traffic.packets} packets in {round.ticks} ticks, {traffic.lost} lost, {traffic.repeated} repeated",
+    "  entries  {traffic.links} link, {traffic.directory} directory, {traffic.partials} partial, {traffic.updates} update, {traffic.results} result",
+  ]
+}
+
+// Ties go to vacancies, and then to the lower number.
+fn score_lines(ledger: Ledger, top: Size) -> List<Text> {
+  ranked = ledger.results.entry_list().sorted_by(entry => match entry.key {
+    :vacancy(id) => (-entry.value.verdict.score, 0, id)
+    :seeker(id) => (-entry.value.verdict.score, 1, id)
   })
 
-  var text = ""
-  for entry in ranked.first_items(top) { text.add("  {entry.key.label()} {entry.value}\n") }
-  text
+  var lines: List<Text> = ["  scores   the same as a single machine's"]
+  for entry in ranked.first_items(top) {
+    verdict = entry.value.verdict
+    score = "{verdict.score}".pad_start(10)
+    copies = "master w{entry.value.master}, {counted(verdict.mirrors, "mirror")}"
+    lines.push(
+      "    {entry.key.label().pad_end(6)} {score}  {counted(verdict.links, "link")}, {copies}"
+    )
+  }
+
+  lines
 }

@@ -2,6 +2,14 @@
 // against this, so it deliberately shares none of their arithmetic.
 import ./graph { Endpoint, Link, Scores }
 
+pub type SingleMachine { links: List<Link> = [], pub readonly scores: Scores = Map() }
+
+pub fn SingleMachine.new() -> SingleMachine { SingleMachine {} }
+
+pub fn SingleMachine.add_link(edit self, link: Link) { @links.push(link) }
+
+pub fn SingleMachine.run_round(edit self) { @scores = score_round(@links, @scores) }
+
 // Returns the scores after one more round. An endpoint that isn't in `previous` is new.
 pub fn score_round(links: [Link], previous: Scores) -> Scores {
   var total_fit = Map<Endpoint, Int>()
