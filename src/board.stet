@@ -11,18 +11,27 @@ import ./shard { Parcel }
 // Long enough for a `go`, a batch, its acknowledgment and a `done`.
 const retry_interval = 4 * network.max_delay
 
+// A worker is dropped once it has been silent for this many retry intervals in a row.
+const patience = 40
+
+pub data NoWorkers { round: Int }
+
+// A worker that was dropped, and the step that was abandoned because of it.
+pub data Dropped { worker: WorkerId, task: Task }
+
 // A step, and what the board itself sends in it.
 data Order { task: Task, mail: Mail = Mail() }
 
-// A round that's under way.
+// One try at a round. If a worker is dropped, the round starts over without it.
 type Attempt {
   plan: Plan,
   orders: Deque<Order>,  // The first is the current step.
   waiting_for: Set<WorkerId> = Set(),
   reports: Reports = Reports(),
+  silent_intervals: Map<WorkerId, Int> = Map(),
 }
 
-pub data Outcome { plan: Plan, changes: Changes }
+pub data Outcome { plan: Plan, changes: Changes, dropped: List<Dropped> }
 
 pub type Board {
   slack: u16,
@@ -31,6 +40,7 @@ pub type Board {
   pub readonly deadline: Int = 0,         // When to call `time_out`.
   pub readonly outcome: Outcome? = none,  // This is none until the latest round has finished.
   round: Int = 0,
+  dropped: List<Dropped> = [],
   mailbox: Mailbox = Mailbox(board_address),
   attempt: Attempt? = none,
 }
@@ -51,6 +61,7 @@ pub fn Board.start_round(edit self, now: Int) -> List<Packet> {
 }
 
 pub fn Board.receive(edit self, packet: Packet, now: Int) -> List<Packet> {
+  if edit @attempt is some(attempt) { attempt.silent_intervals.swap_remove(packet.from) }
   if packet.body is :batch(batch) { return [@mailbox.accept(packet.from, packet.step, batch)] }
   if packet.step != @mailbox.step { return [] }
   edit attempt = @attempt else return []
@@ -66,12 +77,31 @@ pub fn Board.receive(edit self, packet: Packet, now: Int) -> List<Packet> {
   @start_step(now)
 }
 
-pub fn Board.time_out(edit self, now: Int) -> List<Packet> { @call_step(now) }
+// Asks every worker again, even those that are done, since a busy one may be waiting for one that
+// has failed since it finished.
+pub fn Board.time_out(edit self, now: Int) -> List<Packet> {
+  edit attempt = @attempt else panic("a round is under way")
+  for worker in @members { attempt.silent_intervals.increment(worker) }
+  silent = @members.filter(worker => attempt.silent_intervals[worker] >= patience)
+  if silent.is_empty() { return @call_step(now) }
+
+  for worker in silent {
+    @dropped.push(Dropped { worker, task: attempt.orders[0].task })
+  }
+
+  @members.retain(worker => not silent.has(worker))
+
+  // Mail is only read in the step after it was sent. So skipping a number makes every node ignore
+  // what was sent in the abandoned step, even if a dropped worker is alive and sends it later.
+  _ = @mailbox.open(@mailbox.step + 1)
+  @start_attempt(now)
+}
 
 fn Board.start_attempt(edit self, now: Int) -> List<Packet> {
+  if @members.is_empty() { fail NoWorkers { round: @round } }
   limit = plan.limit_for(@ledger.link_count(), @members.size, @slack)
   round_plan = Plan { round: @round, members: @members, limit }
-  @attempt = Attempt { plan: round_plan, orders: agenda(round_plan, @ledger.unplaced()) }
+  @attempt = Attempt { plan: round_plan, orders: agenda(round_plan, @ledger.unplaced(@members)) }
   @start_step(now)
 }
 
@@ -123,5 +153,6 @@ fn Board.call_step(edit self, now: Int) -> List<Packet> {
 
 fn Board.publish(edit self) {
   var attempt = @attempt.take() else panic("a round is under way")
-  @outcome = Outcome { changes: @ledger.commit(take attempt.reports), plan: attempt.plan }
+  changes = @ledger.commit(take attempt.reports)
+  @outcome = Outcome { plan: attempt.plan, changes, dropped: replace(edit @dropped, []) }
 }

@@ -11,7 +11,20 @@ pub data Setup { workers: Int, slack: u16, faults: Faults, seed: Int }
 
 pub data Round { outcome: Outcome, traffic: Traffic, ticks: Int }
 
-pub type Cluster { pub readonly board: Board, workers: Map<WorkerId, Worker>, network: Network }
+pub type Mishap =
+  | crash  // The worker stops, and loses all that it knew.
+  | stall  // It's cut off until the board has dropped it. Then it carries on, unaware of that.
+
+// A mishap that strikes after some ticks. The board isn't told, and has to notice the silence.
+pub data Outage { worker: WorkerId, mishap: Mishap, after: Int = 0 }
+
+pub type Cluster {
+  pub readonly board: Board,
+  workers: Map<WorkerId, Worker>,
+  network: Network,
+  outages: List<(Int, Outage)> = [],             // Each with the time that it counts from.
+  stalled: Map<WorkerId, List<Packet>> = Map(),  // The packets to and from each that are held up.
+}
 
 // The first workers are numbered from 1.
 pub fn Cluster.new(setup: Setup) -> Cluster {
@@ -26,6 +39,8 @@ pub fn Cluster.new(setup: Setup) -> Cluster {
 
 pub fn Cluster.add_link(edit self, link: Link) { @board.add_link(link) }
 
+pub fn Cluster.schedule(edit self, outage: Outage) { @outages.push((@network.now, outage)) }
+
 pub fn Cluster.run_round(edit self) -> Round {
   started = @network.now
   @send(@board.start_round(started))
@@ -36,16 +51,43 @@ pub fn Cluster.run_round(edit self) -> Round {
 
     match @network.wait(@board.deadline) {
       some(packet) => @deliver(packet)
-      none => @send(@board.time_out(@network.now))
+      none => {
+        @send(@board.time_out(@network.now))
+        @release_dropped()
+      }
     }
   }
 }
 
 fn Cluster.deliver(edit self, packet: Packet) {
-  if packet.to == board_address {
+  @start_outages()
+  if edit @stalled.get(packet.to) is some(held) {
+    held.push(packet)
+  } else if edit @stalled.get(packet.from) is some(held) {
+    held.push(packet)
+  } else if packet.to == board_address {
     @send(@board.receive(packet, @network.now))
-  } else {
-    @send(@workers[packet.to].receive(packet))
+  } else if edit @workers.get(packet.to) is some(worker) {
+    replies = worker.receive(packet)
+    @send(replies)
+  }
+}
+
+fn Cluster.start_outages(edit self) {
+  while @outages.find_where(((since, outage)) => @network.now - since >= outage.after) is some(at) {
+    (_, outage) = @outages.remove(at)
+    match outage.mishap {
+      :crash => @workers.swap_remove(outage.worker)
+      :stall => _ = @stalled.get_or_insert(outage.worker, [])
+    }
+  }
+}
+
+fn Cluster.release_dropped(edit self) {
+  for worker in @stalled.keys() {
+    if @board.members.has(worker) { continue }
+    for packet in @stalled[worker] { @network.release(packet) }
+    @stalled.swap_remove(worker)
   }
 }
 

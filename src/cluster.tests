@@ -26,6 +26,9 @@ fn Trial.work(self, id: WorkerId) -> read work.Work {
   @cluster.workers[id].work else panic("no work")
 }
 
+// A worker can crash too late in a round for the board to notice. Its memory is gone then.
+fn Trial.is_intact(self) -> Bool { @cluster.board.members.all(id => @cluster.workers.has(id)) }
+
 fn Trial.holders(self, endpoint: Endpoint) -> List<WorkerId> {
   @cluster.board.members.filter(id => @work(id).shard.replicas.has(endpoint))
 }
@@ -36,8 +39,11 @@ fn Trial.round(edit self) -> ignorable Round {
   round = @cluster.run_round()
   @scores = single_machine.score_round(@links, @scores)
   expect @cluster.board.ledger.scores() == @scores
-  @expect_each_link_on_one_worker(round.outcome.plan.limit)
-  @expect_one_master_each()
+  if @is_intact() {
+    @expect_each_link_on_one_worker(round.outcome.plan.limit)
+    @expect_one_master_each()
+  }
+
   round
 }
 
@@ -65,9 +71,9 @@ fn Trial.expect_one_master_each(self) {
 
 type Few = Int where 0 <= it <= 4
 type Loss = Int where 0 <= it <= 40
-type Event = link(Few, Few, graph.Fit) | crowd(Few) | round
+type Event = link(Few, Few, graph.Fit) | crowd(Few) | outage(Few, Mishap, u8) | round
 
-test "the rules hold in every round, whatever the network does" (
+test "the rules hold in every round, whatever the network and the machines do" (
   events: List<Event>,
   extra_workers: Few,
   slack: u8,
@@ -80,6 +86,10 @@ test "the rules hold in every round, whatever the network does" (
     match event {
       :link(seeker, vacancy, fit) => run.add(Link { seeker, vacancy, fit })
       :crowd(seekers) => run.generate(2 * seekers, 6)
+      :outage(other, mishap, after) => {
+        // Worker 1 is spared, so that there's always one left.
+        run.cluster.schedule(Outage { worker: 2 + other, mishap, after })
+      }
       :round => run.round()
     }
   }
@@ -125,4 +135,40 @@ test "a bad network changes the traffic, but not where links and masters are" {
     expect calm.cluster.board.ledger.owners == rough.cluster.board.ledger.owners
     expect calm.cluster.board.ledger.results == rough.cluster.board.ledger.results
   }
+}
+
+test "a worker may crash or stall at any tick of a round" {
+  var before = trial(3, Faults { loss: 10, repeats: 20 })
+  before.generate(10, 4)
+  before.round()
+  before.generate(10, 4)
+  var undisturbed = copy before
+  mishap = each(Mishap.all)
+  for after in 0..=undisturbed.round().ticks {
+    var run = copy before
+    worker = 1 + after % 3
+    run.cluster.schedule(Outage { worker, mishap, after })
+    dropped = run.round().outcome.dropped + run.round().outcome.dropped
+    expect dropped.map(drop => drop.worker) == [worker]
+    expect run.is_intact()
+  }
+}
+
+test "only a dropped worker's links are recovered" {
+  var run = trial(3)
+  run.generate(30, 8)
+  run.round()
+  held = run.work(2).shard.links.size
+  run.cluster.schedule(Outage { worker: 2, mishap: :crash })
+  outcome = run.round().outcome
+  expect outcome.plan.members == [1, 3] and outcome.changes.recovered == held
+}
+
+test "a round can't be scored once every worker is gone" {
+  var run = trial(2)
+  run.generate(5, 2)
+  run.round()
+  run.cluster.schedule(Outage { worker: 1, mishap: :crash })
+  run.cluster.schedule(Outage { worker: 2, mishap: :stall, after: 20 })
+  expect run.round() fails board.NoWorkers { round: 2 }
 }

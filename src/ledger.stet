@@ -31,7 +31,10 @@ pub fn Reports.read(edit self, letter: Letter) {
 }
 
 // How many links got a worker in a round.
-pub data Changes { placed: Int = 0 }
+pub data Changes {
+  placed: Int = 0,     // They were new.
+  recovered: Int = 0,  // Their worker had been dropped.
+}
 
 pub type Ledger {
   pub readonly owners: Map<Link, WorkerId> = Map(),
@@ -50,8 +53,12 @@ pub fn Ledger.scores(self) -> Scores {
   Map.of_pairs(@results.map((endpoint, result) => (endpoint, result.verdict.score)))
 }
 
-// The links that need a worker.
-pub fn Ledger.unplaced(self) -> List<Parcel> { @arrivals.map(link => @parcel(link)) }
+// The links that need a worker: those whose worker is gone, and then the new ones.
+pub fn Ledger.unplaced(self, members: [WorkerId]) -> List<Parcel> {
+  present = Set.of(members)
+  orphans = @owners.filter_map((link, owner) => if present.has(owner) { none } else { link })
+  (orphans + @arrivals).map(link => @parcel(link))
+}
 
 fn Ledger.parcel(self, link: Link) -> Parcel {
   [seeker, vacancy] = link.ends()
@@ -68,7 +75,10 @@ pub fn Ledger.commit(edit self, take reports: Reports) -> Changes {
 
   var changes = Changes {}
   for link, worker in reports.receipts {
-    if @owners.put(link, worker) is none { changes.placed += 1 }
+    match @owners.put(link, worker) {
+      none => changes.placed += 1
+      some(_) => changes.recovered += 1
+    }
   }
 
   @arrivals.clear()

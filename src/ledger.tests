@@ -18,11 +18,20 @@ fn reports_from(worker: WorkerId) -> Reports {
 test "an arriving link carries its endpoints' published scores" {
   var ledger = Ledger()
   ledger.add(link)
-  expect ledger.unplaced() == [Parcel { link, seeker_score: 10_000, vacancy_score: 10_000 }]
+  expect ledger.unplaced([3]) == [Parcel { link, seeker_score: 10_000, vacancy_score: 10_000 }]
   expect ledger.commit(reports_from(3)) == Changes { placed: 1 }
   expect ledger.owners[link] == 3
 
   next = Link { ..link, seeker: 2 }
   ledger.add(next)
-  expect ledger.unplaced() == [Parcel { link: next, seeker_score: 10_000, vacancy_score: 8 }]
+  expect ledger.unplaced([3]) == [Parcel { link: next, seeker_score: 10_000, vacancy_score: 8 }]
+}
+
+test "a link is offered again once its worker is gone" {
+  var ledger = Ledger()
+  ledger.add(link)
+  _ = ledger.commit(reports_from(3))
+  expect ledger.unplaced([2, 3]).is_empty()
+  expect ledger.unplaced([2]) == [Parcel { link, seeker_score: 7, vacancy_score: 8 }]
+  expect ledger.commit(reports_from(2)) == Changes { recovered: 1 }
 }

@@ -1,6 +1,7 @@
 import cli
 import io
 import system
+import ./board
 import ./cluster { Cluster, Setup }
 import ./network { Faults, Percent }
 import ./report
@@ -70,6 +71,12 @@ fn main() -> u8 {
     }
   }
 
-  run(commands, options) catch e { return report_error(3, "the output is incomplete: {e}") }
+  run(commands, options) catch e {
+    return match e {
+      board.NoWorkers(stop) => report_error(1, "round {stop.round}: no workers are left")
+      io.Error(reason) => report_error(3, "the output is incomplete: {reason}")
+    }
+  }
+
   0
 }

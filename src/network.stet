@@ -67,6 +67,9 @@ pub fn Network.send(edit self, packet: Packet) {
   }
 }
 
+// Puts back a packet that was held up on its way. It has already been counted.
+pub fn Network.release(edit self, packet: Packet) { @launch(packet, max_repeat_delay) }
+
 fn Network.launch(edit self, take packet: Packet, longest_delay: Int) {
   @flights.push(Flight { arrival: @now + @rng.between(1, longest_delay), packet }, is_sooner)
 }

@@ -34,7 +34,7 @@ pub fn Work.perform(edit self, task: Task, letters: [Letter]) -> Mail {
   input = @read(letters)
   var mail = Mail()
   match task {
-    :begin(plan) => @plan = plan
+    :begin(plan) => @begin(plan, edit mail)
     :receive => {}
     :look_up => @look_up(edit mail)
     :answer(placer) => @answer(placer, input, edit mail)
@@ -72,6 +72,17 @@ fn Work.read(edit self, letters: [Letter]) -> Input {
   }
 
   input
+}
+
+// The homes depend on the members, so any change to those rebuilds the directory from the holdings.
+fn Work.begin(edit self, plan: Plan, edit mail: Mail) {
+  members_changed = plan.members != @plan.members
+  @plan = plan
+  if members_changed {
+    @directory = Directory()
+    @shard.mark_all_changed()
+    @announce(edit mail)
+  }
 }
 
 fn Work.look_up(self, edit mail: Mail) {

@@ -8,6 +8,7 @@ import ./work { Work }
 pub type Worker {
   mailbox: Mailbox,
   pub readonly work: Work? = none,  // This is none until the worker's first round.
+  saved: Work? = none,              // As the last finished round left it.
 }
 
 pub fn Worker.new(id: WorkerId) -> Worker { Worker { mailbox: Mailbox(id) } }
@@ -31,9 +32,20 @@ pub fn Worker.receive(edit self, packet: Packet) -> List<Packet> {
 
 fn Worker.perform(edit self, step: Int, task: Task) {
   letters = @mailbox.open(step)
-  if task is :begin(plan) and @work is none { @work = Work(@mailbox.address, plan) }
+  if task is :begin(plan) { @keep_or_undo(plan) }
   edit work = @work else panic("a round starts with `begin`")
   @mailbox.send(work.perform(task, letters))
+}
+
+// The board only moves to a later round once it has published the last, so a later round confirms
+// the work so far. If the same round begins again, a worker was dropped partway, and that work is
+// undone.
+fn Worker.keep_or_undo(edit self, plan: Plan) {
+  if @work is some(work) and work.plan.round < plan.round {
+    @saved = work
+  } else {
+    @work = @saved else Work(@mailbox.address, plan)
+  }
 }
 
 fn Worker.status(self) -> Packet {
