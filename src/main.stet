@@ -24,8 +24,9 @@ data Options {
 
 Options is cli.Cli { script as "SCRIPT" }
 
-fn read_script(file: cli.FileOrDash, seed: Int) -> List<Command> {
-  script.parse(io.reader_or_stdin(file.path()).read_all().utf8_lossy(), seed)
+fn read_script(options: Options) -> List<Command> {
+  text = io.reader_or_stdin(options.script.path()).read_all().utf8_lossy()
+  script.parse(text, options.workers, options.seed)
 }
 
 fn run(commands: [Command], options: Options) {
@@ -43,6 +44,7 @@ fn run(commands: [Command], options: Options) {
         cluster.add_link(link)
         reference.add_link(link)
       }
+      :outage(outage) => cluster.schedule(outage)
       :rounds(count) => for _ in 0..count { run_round(edit cluster, edit reference, options) }
     }
   }
@@ -63,7 +65,7 @@ fn report_error(exit_code: u8, message: Str) -> u8 {
 
 fn main() -> u8 {
   options = cli.read<Options>("mirrors") catch e { return cli.report(e) }
-  commands = read_script(options.script, options.seed) catch e {
+  commands = read_script(options) catch e {
     return match e {
       script.Mistake(mistake) =>
         report_error(2, "line {mistake.line_number}: {mistake.problem.message}")

@@ -1,10 +1,14 @@
 // The text that the command prints for each round.
 import ./cluster { Round }
 import ./ledger { Ledger }
+import ./protocol { Task }
 
 // Lists the `top` highest scores, which the caller has compared with a single machine's.
 pub fn describe(round: Round, ledger: Ledger, top: Size) -> Text {
-  lines = link_lines(round, ledger) + traffic_lines(round) + score_lines(ledger, top)
+  lines = dropped_lines(round)
+    + link_lines(round, ledger)
+    + traffic_lines(round)
+    + score_lines(ledger, top)
   "{headline(round, ledger)}\n{lines.join("\n")}\n"
 }
 
@@ -24,13 +28,29 @@ fn headline(round: Round, ledger: Ledger) -> Text {
   "round {plan.round}: {counts.join(", ")}"
 }
 
+fn dropped_lines(round: Round) -> List<Text> {
+  round.outcome.dropped.map(drop => {
+    "  dropped  w{drop.worker} fell silent while {activity(drop.task)}, so the round started over"
+  })
+}
+
+table activity(task: Task) -> Str {
+  :begin(_)                                    => "starting"
+  :receive or :look_up or :answer(_) or :place => "placing links"
+  :announce or :appoint                        => "updating the directory"
+  :gather or :apply or :finish                 => "scoring"
+}
+
 fn link_lines(round: Round, ledger: Ledger) -> List<Text> {
   plan = round.outcome.plan
   changes = round.outcome.changes
   var loads = Map.of(plan.members, id => (id, 0))
   for _, owner in ledger.owners { loads[owner] += 1 }
   each_load = loads.map((id, load) => "w{id}={load}").join(" ")
-  ["  links    {changes.placed} placed", "  loads    {each_load} (limit {plan.limit})"]
+  [
+    "  links    {changes.placed} placed, {changes.recovered} recovered",
+    "  loads    {each_load} (limit {plan.limit})",
+  ]
 }
 
 fn traffic_lines(round: Round) -> List<Text> {

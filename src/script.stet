@@ -1,16 +1,19 @@
 // Reads a script, which says what happens to the job board and when it scores a round.
 import random
+import ./cluster { Mishap, Outage }
 import ./generate
 import ./graph { Fit, Id, Link }
 
-pub type Command = arrive(Link) | rounds(Int)
+pub type Command = arrive(Link) | outage(Outage) | rounds(Int)
 
 pub table Problem | message: Str {
-  unknown_command | "expected link, generate or round"
+  unknown_command | "expected link, generate, fail, stall or round"
   bad_link        | "expected `link sN vN FIT`, with a fit from 1 to 100"
   repeated_link   | "that seeker and vacancy are already linked"
   bad_generate    | "expected `generate SEEKERS VACANCIES`, with counts of at least 1"
   no_more_ids     | "the new seekers' numbers would be too large"
+  bad_outage      | "expected `wN` or `wN at TICKS` after the command"
+  no_such_worker  | "that worker hasn't joined, or has already failed"
   bad_round       | "expected `round` or `round COUNT`, with a count of at least 1"
   no_round        | "no round follows this line"
 }
@@ -21,12 +24,14 @@ type Parser {
   commands: List<Command> = [],
   linked: Set<(Id, Id)> = Set(),
   last_seeker: Id = 0,
+  last_worker: Int,
+  failed: Set<Int> = Set(),
   rng: random.Rng,
 }
 
-// The seed decides which links `generate` makes up.
-pub fn parse(text: Str, seed: Int) -> List<Command> {
-  var parser = Parser { rng: random.new(seed) }, last_line_number = 0
+// The seed decides which links `generate` makes up. `workers` is how many there are at first.
+pub fn parse(text: Str, workers: Int, seed: Int) -> List<Command> {
+  var parser = Parser { last_worker: workers, rng: random.new(seed) }, last_line_number = 0
   for index, line in text.lines() {
     words = line.cut('#').0.words().list()
     if words.is_empty() { continue }
@@ -46,6 +51,8 @@ fn Parser.add_line(edit self, words: [Str]) {
   match words[0] {
     "link" => @add_link(parse_link(operands) else fail Problem.bad_link)
     "generate" => @add_generated(operands)
+    "fail" => @add_outage(parse_outage(:crash, operands) else fail Problem.bad_outage)
+    "stall" => @add_outage(parse_outage(:stall, operands) else fail Problem.bad_outage)
     "round" => @commands.push(:rounds(parse_count(operands) else fail Problem.bad_round))
     else => fail Problem.unknown_command
   }
@@ -63,6 +70,22 @@ fn Parser.add_generated(edit self, operands: [Str]) {
   vacancies = parse_positive(second) else fail Problem.bad_generate
   if @last_seeker.checked_add(seekers) is none { fail Problem.no_more_ids }
   for link in generate.links(edit @rng, @last_seeker, seekers, vacancies) { @add_link(link) }
+}
+
+fn Parser.add_outage(edit self, outage: Outage) {
+  has_joined = 1 <= outage.worker <= @last_worker
+  if not has_joined or not @failed.add(outage.worker) { fail Problem.no_such_worker }
+  @commands.push(:outage(outage))
+}
+
+fn parse_outage(mishap: Mishap, operands: [Str]) -> Outage? {
+  after = match operands {
+    [_] => 0
+    [_, "at", ticks] => try parse_number(ticks)
+    else => return none
+  }
+
+  Outage { worker: try parse_number(try operands[0].strip_prefix("w")), mishap, after }
 }
 
 fn parse_link(operands: [Str]) -> Link? {

@@ -1,26 +1,26 @@
 test "reads links and rounds, and skips comments and blank lines" {
-  expect parse("# a board\n\n  link s1  v2 30 # a good fit\r\nround\nround 3\n", 1)
+  expect parse("# a board\n\n  link s1  v2 30 # a good fit\r\nround\nround 3\n", 4, 1)
     == [:arrive(Link { seeker: 1, vacancy: 2, fit: 30 }), :rounds(1), :rounds(3)]
-  expect parse("", 1).is_empty()
+  expect parse("", 4, 1).is_empty()
 }
 
 test "refuses a malformed link" {
   operands = each("s1 v1", "v1 s1 5", "s1 v1 0", "s1 v1 101", "s-1 v1 5", "s1 v1 5 5", "s v1 5")
-  expect parse("link {operands}\nround", 1) fails Mistake { line_number: 1, problem: :bad_link }
+  expect parse("link {operands}\nround", 4, 1) fails Mistake { line_number: 1, problem: :bad_link }
 }
 
-expect parse("link s9223372036854775808 v1 5", 1) fails Mistake { problem: :bad_link, .. }
-expect parse("\nscore", 1) fails Mistake { line_number: 2, problem: :unknown_command }
-expect parse("round 0", 1) fails Mistake { line_number: 1, problem: :bad_round }
-expect parse("round\nlink s1 v1 5\n\n", 1) fails Mistake { line_number: 2, problem: :no_round }
+expect parse("link s9223372036854775808 v1 5", 4, 1) fails Mistake { problem: :bad_link, .. }
+expect parse("\nscore", 4, 1) fails Mistake { line_number: 2, problem: :unknown_command }
+expect parse("round 0", 4, 1) fails Mistake { line_number: 1, problem: :bad_round }
+expect parse("round\nlink s1 v1 5\n\n", 4, 1) fails Mistake { line_number: 2, problem: :no_round }
 
-expect parse("link s1 v1 5\nround\nlink s1 v1 6\nround", 1) fails Mistake {
+expect parse("link s1 v1 5\nround\nlink s1 v1 6\nround", 4, 1) fails Mistake {
   line_number: 3,
   problem: :repeated_link,
 }
 
 test "generated seekers are numbered after the highest so far" {
-  commands = parse("link s7 v1 5\ngenerate 2 1\nround", 1)
+  commands = parse("link s7 v1 5\ngenerate 2 1\nround", 4, 1)
   seekers =
     commands.filter_map(command => if command is :arrive(link) { link.seeker } else { none })
   expect seekers.sorted() == [7, 8, 9]
@@ -28,13 +28,32 @@ test "generated seekers are numbered after the highest so far" {
 
 test "the seed decides what's generated" {
   text = "generate 20 9223372036854775807\nround"
-  expect parse(text, 1) == parse(text, 1)
-  expect parse(text, 1) != parse(text, 2)
+  expect parse(text, 4, 1) == parse(text, 4, 1)
+  expect parse(text, 4, 1) != parse(text, 4, 2)
 }
 
-expect parse("generate 5 0", 1) fails Mistake { line_number: 1, problem: :bad_generate }
+expect parse("generate 5 0", 4, 1) fails Mistake { line_number: 1, problem: :bad_generate }
 
-expect parse("link s9223372036854775807 v1 5\ngenerate 1 1", 1) fails Mistake {
+expect parse("link s9223372036854775807 v1 5\ngenerate 1 1", 4, 1) fails Mistake {
   line_number: 2,
   problem: :no_more_ids,
+}
+
+test "reads failures and stalls" {
+  expect parse("fail w4\nstall w1 at 30\nround", 4, 1) == [
+    :outage(Outage { worker: 4, mishap: :crash }),
+    :outage(Outage { worker: 1, mishap: :stall, after: 30 }),
+    :rounds(1),
+  ]
+  expect parse(each("fail", "fail 1", "stall w1 at", "fail w1 at -1"), 4, 1) fails Mistake {
+    problem: :bad_outage,
+    ..,
+  }
+}
+
+test "only a running worker can fail" {
+  expect parse(each("fail w0", "fail w5", "stall w1\nfail w1"), 4, 1) fails Mistake {
+    problem: :no_such_worker,
+    ..,
+  }
 }
