@@ -6,7 +6,6 @@ import ./mailbox { Mail, Mailbox }
 import ./network
 import ./plan { Plan, WorkerId }
 import ./protocol { Packet, Task, board_address }
-import ./shard { Parcel }
 
 // Long enough for a `go`, a batch, its acknowledgment and a `done`.
 const retry_interval = 4 * network.max_delay
@@ -40,6 +39,7 @@ pub type Board {
   pub readonly deadline: Int = 0,         // When to call `time_out`.
   pub readonly outcome: Outcome? = none,  // This is none until the latest round has finished.
   round: Int = 0,
+  has_newcomers: Bool = false,
   dropped: List<Dropped> = [],
   mailbox: Mailbox = Mailbox(board_address),
   attempt: Attempt? = none,
@@ -51,6 +51,13 @@ pub fn Board.add_link(edit self, link: Link) {
   require @attempt is none
 
   @ledger.add(link)
+}
+
+pub fn Board.admit(edit self, worker: WorkerId) {
+  require @attempt is none
+
+  @members.push(worker)
+  @has_newcomers = true
 }
 
 // This, `receive` and `time_out` return the packets to send.
@@ -99,21 +106,22 @@ pub fn Board.time_out(edit self, now: Int) -> List<Packet> {
 
 fn Board.start_attempt(edit self, now: Int) -> List<Packet> {
   if @members.is_empty() { fail NoWorkers { round: @round } }
-  limit = plan.limit_for(@ledger.link_count(), @members.size, @slack)
-  round_plan = Plan { round: @round, members: @members, limit }
-  @attempt = Attempt { plan: round_plan, orders: agenda(round_plan, @ledger.unplaced(@members)) }
+  plan = Plan(@round, @members, @ledger.link_count(), @slack)
+  @attempt = Attempt { plan: plan, orders: @agenda(plan) }
   @start_step(now)
 }
 
 // The steps of one round.
-fn agenda(round_plan: Plan, unplaced: [Parcel]) -> Deque<Order> {
+fn Board.agenda(self, plan: Plan) -> Deque<Order> {
   var orders = Deque<Order>()
-  add_steps(edit orders, [:begin(round_plan)])
+  add_steps(edit orders, [:begin(plan)])
+  if @has_newcomers { add_steps(edit orders, [:share_loads, :balance, :announce]) }
 
   // The workers take turns to place, and none is handed more links than it could hold.
-  var turn = round_plan.round - 1
-  for wave in unplaced.chunks(max(round_plan.limit, 1)) {
-    placer = round_plan.members[turn % round_plan.members.size]
+  unplaced = @ledger.unplaced(@members)
+  var turn = plan.round - 1
+  for wave in unplaced.chunks(max(plan.limit, 1)) {
+    placer = plan.members[turn % plan.members.size]
     turn += 1
     var mail = Mail()
     for parcel in wave { mail.post(placer, :arrival(parcel)) }
@@ -153,6 +161,7 @@ fn Board.call_step(edit self, now: Int) -> List<Packet> {
 
 fn Board.publish(edit self) {
   var attempt = @attempt.take() else panic("a round is under way")
-  changes = @ledger.commit(take attempt.reports)
+  changes = @ledger.commit(take attempt.reports, @members)
+  @has_newcomers = false
   @outcome = Outcome { plan: attempt.plan, changes, dropped: replace(edit @dropped, []) }
 }

@@ -21,6 +21,7 @@ pub data Outage { worker: WorkerId, mishap: Mishap, after: Int = 0 }
 pub type Cluster {
   pub readonly board: Board,
   workers: Map<WorkerId, Worker>,
+  last_worker: WorkerId,
   network: Network,
   outages: List<(Int, Outage)> = [],             // Each with the time that it counts from.
   stalled: Map<WorkerId, List<Packet>> = Map(),  // The packets to and from each that are held up.
@@ -32,12 +33,20 @@ pub fn Cluster.new(setup: Setup) -> Cluster {
   Cluster {
     board: Board(ids, setup.slack),
     workers: Map.of(ids, id => (id, Worker(id))),
+    last_worker: setup.workers,
     // Stream 0 makes up the links.
     network: Network(setup.faults, random.stream(setup.seed, 1)),
   }
 }
 
 pub fn Cluster.add_link(edit self, link: Link) { @board.add_link(link) }
+
+// Adds an empty worker, which takes the next number.
+pub fn Cluster.join(edit self) {
+  @last_worker += 1
+  @workers[@last_worker] = Worker(@last_worker)
+  @board.admit(@last_worker)
+}
 
 pub fn Cluster.schedule(edit self, outage: Outage) { @outages.push((@network.now, outage)) }
 

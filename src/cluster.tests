@@ -1,5 +1,6 @@
 import ./generate
 import ./graph { Endpoint, Scores }
+import ./ledger
 import ./single_machine
 import ./work
 
@@ -71,7 +72,7 @@ fn Trial.expect_one_master_each(self) {
 
 type Few = Int where 0 <= it <= 4
 type Loss = Int where 0 <= it <= 40
-type Event = link(Few, Few, graph.Fit) | crowd(Few) | outage(Few, Mishap, u8) | round
+type Event = link(Few, Few, graph.Fit) | crowd(Few) | join | outage(Few, Mishap, u8) | round
 
 test "the rules hold in every round, whatever the network and the machines do" (
   events: List<Event>,
@@ -90,6 +91,7 @@ test "the rules hold in every round, whatever the network and the machines do" (
         // Worker 1 is spared, so that there's always one left.
         run.cluster.schedule(Outage { worker: 2 + other, mishap, after })
       }
+      :join => run.cluster.join()
       :round => run.round()
     }
   }
@@ -141,12 +143,13 @@ test "a worker may crash or stall at any tick of a round" {
   var before = trial(3, Faults { loss: 10, repeats: 20 })
   before.generate(10, 4)
   before.round()
+  before.cluster.join()
   before.generate(10, 4)
   var undisturbed = copy before
   mishap = each(Mishap.all)
   for after in 0..=undisturbed.round().ticks {
     var run = copy before
-    worker = 1 + after % 3
+    worker = 1 + after % 4
     run.cluster.schedule(Outage { worker, mishap, after })
     dropped = run.round().outcome.dropped + run.round().outcome.dropped
     expect dropped.map(drop => drop.worker) == [worker]
@@ -171,4 +174,25 @@ test "a round can't be scored once every worker is gone" {
   run.cluster.schedule(Outage { worker: 1, mishap: :crash })
   run.cluster.schedule(Outage { worker: 2, mishap: :stall, after: 20 })
   expect run.round() fails board.NoWorkers { round: 2 }
+}
+
+test "workers that join are given their share of the links" {
+  var run = trial(2)
+  run.generate(60, 10)
+  run.round()
+  run.cluster.join()
+  run.cluster.join()
+  outcome = run.round().outcome
+  loads = outcome.plan.members.map(id => run.work(id).shard.links.size)
+  expect loads.all(load => outcome.plan.share - 4 < load <= outcome.plan.share)
+  expect outcome.changes == ledger.Changes { moved: loads[2] + loads[3] }
+}
+
+test "a newcomer can take over from the only other worker" {
+  var run = trial(1)
+  run.generate(10, 4)
+  run.round()
+  run.cluster.join()
+  run.cluster.schedule(Outage { worker: 1, mishap: :crash })
+  expect run.round().outcome.changes == ledger.Changes { recovered: run.links.size }
 }

@@ -34,6 +34,7 @@ pub fn Reports.read(edit self, letter: Letter) {
 pub data Changes {
   placed: Int = 0,     // They were new.
   recovered: Int = 0,  // Their worker had been dropped.
+  moved: Int = 0,      // They came from another worker.
 }
 
 pub type Ledger {
@@ -69,15 +70,17 @@ fn Ledger.score(self, endpoint: Endpoint) -> Int {
   @results.get(endpoint)?.verdict.score else scoring.starting_score
 }
 
-pub fn Ledger.commit(edit self, take reports: Reports) -> Changes {
+pub fn Ledger.commit(edit self, take reports: Reports, members: [WorkerId]) -> Changes {
   counted = reports.results.values().sum(result => result.verdict.links)
   if counted != 2 * @link_count() { panic("the links weren't each counted once at both ends") }
 
+  present = Set.of(members)
   var changes = Changes {}
   for link, worker in reports.receipts {
     match @owners.put(link, worker) {
       none => changes.placed += 1
-      some(_) => changes.recovered += 1
+      some(owner) if not present.has(owner) => changes.recovered += 1
+      some(owner) => if owner != worker { changes.moved += 1 }
     }
   }
 

@@ -19,7 +19,7 @@ test "an arriving link carries its endpoints' published scores" {
   var ledger = Ledger()
   ledger.add(link)
   expect ledger.unplaced([3]) == [Parcel { link, seeker_score: 10_000, vacancy_score: 10_000 }]
-  expect ledger.commit(reports_from(3)) == Changes { placed: 1 }
+  expect ledger.commit(reports_from(3), [3]) == Changes { placed: 1 }
   expect ledger.owners[link] == 3
 
   next = Link { ..link, seeker: 2 }
@@ -30,8 +30,16 @@ test "an arriving link carries its endpoints' published scores" {
 test "a link is offered again once its worker is gone" {
   var ledger = Ledger()
   ledger.add(link)
-  _ = ledger.commit(reports_from(3))
+  _ = ledger.commit(reports_from(3), [3])
   expect ledger.unplaced([2, 3]).is_empty()
   expect ledger.unplaced([2]) == [Parcel { link, seeker_score: 7, vacancy_score: 8 }]
-  expect ledger.commit(reports_from(2)) == Changes { recovered: 1 }
+  expect ledger.commit(reports_from(2), [2]) == Changes { recovered: 1 }
+}
+
+test "a link only counts as moved if it ends the round on another worker" {
+  var ledger = Ledger()
+  ledger.add(link)
+  _ = ledger.commit(reports_from(3), [2, 3])
+  expect ledger.commit(reports_from(3), [2, 3]) == Changes {}
+  expect ledger.commit(reports_from(2), [2, 3]) == Changes { moved: 1 }
 }

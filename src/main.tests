@@ -11,7 +11,7 @@ test "prints each round's mirrors, traffic and highest scores" with scenarios {
   with_tool(() => {
     expected = """
       round 1: 2 workers, 3 links, 4 endpoints, 1 mirror
-        links    3 placed, 0 recovered
+        links    3 placed, 0 recovered, 0 moved
         loads    w1=2 w2=1 (limit 2)
         traffic  92 packets in 159 ticks, 0 lost, 0 repeated
         entries  3 link, 11 directory, 1 partial, 1 update, 7 result
@@ -19,7 +19,7 @@ test "prints each round's mirrors, traffic and highest scores" with scenarios {
           v1          15666  2 links, master w1, 1 mirror
           s1          15100  2 links, master w1, 0 mirrors
       round 2: 2 workers, 3 links, 4 endpoints, 1 mirror
-        links    0 placed, 0 recovered
+        links    0 placed, 0 recovered, 0 moved
         loads    w1=2 w2=1 (limit 2)
         traffic  28 packets in 47 ticks, 0 lost, 0 repeated
         entries  0 link, 0 directory, 1 partial, 1 update, 4 result
@@ -47,7 +47,7 @@ test "a failure is reported in the round that notices it" with scenarios {
     expected = """
       round 3: 1 worker, 3 links, 4 endpoints, 0 mirrors
         dropped  w1 fell silent while scoring, so the round started over
-        links    0 placed, 2 recovered
+        links    0 placed, 2 recovered, 0 moved
       """
     expect result.exit_code == 0 and result.stdout.contains(expected)
   })

@@ -9,18 +9,17 @@ pub type Members = List<WorkerId> where not it.is_empty()
 pub data Plan {
   round: Int,
   members: Members,
+  share: Int,  // An even share of all the links, rounded up.
   limit: Int,  // A worker has room while it holds fewer links than this.
 }
 
-// The most links that a worker may hold: an even share, plus `slack` percent.
-pub fn limit_for(links: Size, workers: Size, slack: u16) -> Int {
-  require workers > 0
-
+// The limit is `slack` percent above the share.
+pub fn Plan.new(round: Int, take members: Members, links: Size, slack: u16) -> Plan {
   // There's room for every link.
-  claim result * workers >= links
+  claim result.share * result.members.size >= links and result.limit >= result.share
 
-  share = links.ceil_div(workers)
-  share + share * Int(slack) / 100
+  share = links.ceil_div(members.size)
+  Plan { round, members, share, limit: share + share * Int(slack) / 100 }
 }
 
 // The worker whose directory lists an endpoint's holders. It need not hold the endpoint itself.
@@ -34,11 +33,11 @@ pub fn Plan.home(self, endpoint: Endpoint) -> WorkerId {
   @members[Int(hash) % @members.size]
 }
 
-expect limit_for(100, 3, 0) == 34
-expect limit_for(100, 4, 20) == 30
+expect Plan(1, [1, 2, 3], 100, 0) is Plan { share: 34, limit: 34, .. }
+expect Plan(1, [1, 2, 3, 4], 100, 20) is Plan { share: 25, limit: 30, .. }
 
 test "homes are spread over the members" {
-  plan = Plan { round: 1, members: [2, 5, 6, 9], limit: 0 }
+  plan = Plan(1, [2, 5, 6, 9], 0, 0)
   homes = List.filled_by(1000, id => plan.home(:seeker(4 * id)))
   for member in plan.members { expect 200 < homes.count(home => home == member) < 300 }
 }

@@ -17,6 +17,8 @@ pub const board_address = 0
 
 pub type Task =
   | begin(Plan)
+  | share_loads       // Workers tell each other how many links they hold.
+  | balance           // Those above an even share send their excess to those below it.
   | receive           // Nothing but taking in mail. The board hands a wave of links to a placer.
   | look_up           // The placer asks the homes who holds its links' endpoints.
   | answer(WorkerId)  // The homes answer that placer, and everyone tells it their load.

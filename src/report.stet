@@ -36,6 +36,7 @@ fn dropped_lines(round: Round) -> List<Text> {
 
 table activity(task: Task) -> Str {
   :begin(_)                                    => "starting"
+  :share_loads or :balance                     => "evening out the loads"
   :receive or :look_up or :answer(_) or :place => "placing links"
   :announce or :appoint                        => "updating the directory"
   :gather or :apply or :finish                 => "scoring"
@@ -48,7 +49,7 @@ fn link_lines(round: Round, ledger: Ledger) -> List<Text> {
   for _, owner in ledger.owners { loads[owner] += 1 }
   each_load = loads.map((id, load) => "w{id}={load}").join(" ")
   [
-    "  links    {changes.placed} placed, {changes.recovered} recovered",
+    "  links    {changes.placed} placed, {changes.recovered} recovered, {changes.moved} moved",
     "  loads    {each_load} (limit {plan.limit})",
   ]
 }

@@ -1,5 +1,6 @@
 // What a worker knows, and what it does in each step of a round. It sees only its own state and its
 // mail.
+import ./balance { Move }
 import ./directory { Directory, Roster }
 import ./graph { Endpoint, Link }
 import ./mailbox { Letter, Mail }
@@ -35,6 +36,8 @@ pub fn Work.perform(edit self, task: Task, letters: [Letter]) -> Mail {
   var mail = Mail()
   match task {
     :begin(plan) => @begin(plan, edit mail)
+    :share_loads => for member in @plan.members { mail.post(member, :load(@shard.links.size)) }
+    :balance => @balance(input, edit mail)
     :receive => {}
     :look_up => @look_up(edit mail)
     :answer(placer) => @answer(placer, input, edit mail)
@@ -85,6 +88,19 @@ fn Work.begin(edit self, plan: Plan, edit mail: Mail) {
   }
 }
 
+fn Work.balance(edit self, input: Input, edit mail: Mail) {
+  offers = balance.allot(input.loads, @plan.share, @id)
+  @give(balance.moves(@shard.links.keys(), @rosters, offers), edit mail)
+}
+
+// A link leaves here in one step and is stored in the next, and no step in between scores it.
+fn Work.give(edit self, moves: [Move], edit mail: Mail) {
+  for move in moves {
+    mail.post(move.to, :link(@shard.remove(move.link)))
+    @gained.swap_remove(move.link)
+  }
+}
+
 fn Work.look_up(self, edit mail: Mail) {
   var asked = Set<Endpoint>()
   for parcel in @wave {
@@ -109,6 +125,7 @@ fn Work.place(edit self, input: Input, edit mail: Mail) {
 
 fn Work.announce(edit self, edit mail: Mail) {
   for (endpoint, holding) in @shard.take_changes() {
+    if holding.links == 0 { @rosters.swap_remove(endpoint) }
     mail.post(@plan.home(endpoint), :holding(endpoint, holding))
   }
 }

@@ -26,7 +26,7 @@ fn Bench.step(edit self, task: Task, take from_board: Mail = Mail()) {
 }
 
 test "two workers place three links, mirror one vacancy and score a round" {
-  plan = Plan { round: 1, members: [1, 2], limit: 2 }
+  plan = Plan(1, [1, 2], links: 3, slack: 0)
   var bench = Bench { works: [Work(1, plan), Work(2, plan)] }, wave = Mail()
   links = [
     Link { seeker: 1, vacancy: 1, fit: 60 },

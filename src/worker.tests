@@ -1,6 +1,6 @@
 import ./protocol { Body }
 
-const first_plan = Plan { round: 1, members: [1, 2], limit: 9 }
+const first_plan = Plan(1, [1, 2], links: 0, slack: 0)
 
 fn go(step: Int, task: Task) -> Packet {
   Packet { from: board_address, to: 1, step, body: :go(task) }
