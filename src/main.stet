@@ -44,6 +44,7 @@ fn run(commands: [Command], options: Options) {
         cluster.add_link(link)
         reference.add_link(link)
       }
+      :join => cluster.join()
       :outage(outage) => cluster.schedule(outage)
       :rounds(count) => for _ in 0..count { run_round(edit cluster, edit reference, options) }
     }

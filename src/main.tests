@@ -53,6 +53,14 @@ test "a failure is reported in the round that notices it" with scenarios {
   })
 }
 
+test "links move to a worker that joins" with scenarios {
+  with_tool(() => {
+    result = run_command("- --workers 1", input: "{tiny}join\nround\n")
+    expect result.exit_code == 0
+    expect result.stdout.contains("0 recovered, 1 moved\n  loads    w1=2 w2=1 (limit 2)")
+  })
+}
+
 test "the run stops when no worker can be reached" with scenarios {
   with_tool(() => {
     expect run_command("tiny --loss 100")

@@ -4,14 +4,15 @@ import ./cluster { Mishap, Outage }
 import ./generate
 import ./graph { Fit, Id, Link }
 
-pub type Command = arrive(Link) | outage(Outage) | rounds(Int)
+pub type Command = arrive(Link) | join | outage(Outage) | rounds(Int)
 
 pub table Problem | message: Str {
-  unknown_command | "expected link, generate, fail, stall or round"
+  unknown_command | "expected link, generate, join, fail, stall or round"
   bad_link        | "expected `link sN vN FIT`, with a fit from 1 to 100"
   repeated_link   | "that seeker and vacancy are already linked"
   bad_generate    | "expected `generate SEEKERS VACANCIES`, with counts of at least 1"
-  no_more_ids     | "the new seekers' numbers would be too large"
+  no_more_ids     | "there are no numbers left to give out"
+  bad_join        | "expected `join` alone, which adds one worker"
   bad_outage      | "expected `wN` or `wN at TICKS` after the command"
   no_such_worker  | "that worker hasn't joined, or has already failed"
   bad_round       | "expected `round` or `round COUNT`, with a count of at least 1"
@@ -51,6 +52,7 @@ fn Parser.add_line(edit self, words: [Str]) {
   match words[0] {
     "link" => @add_link(parse_link(operands) else fail Problem.bad_link)
     "generate" => @add_generated(operands)
+    "join" => if operands.is_empty() { @add_join() } else { fail Problem.bad_join }
     "fail" => @add_outage(parse_outage(:crash, operands) else fail Problem.bad_outage)
     "stall" => @add_outage(parse_outage(:stall, operands) else fail Problem.bad_outage)
     "round" => @commands.push(:rounds(parse_count(operands) else fail Problem.bad_round))
@@ -70,6 +72,11 @@ fn Parser.add_generated(edit self, operands: [Str]) {
   vacancies = parse_positive(second) else fail Problem.bad_generate
   if @last_seeker.checked_add(seekers) is none { fail Problem.no_more_ids }
   for link in generate.links(edit @rng, @last_seeker, seekers, vacancies) { @add_link(link) }
+}
+
+fn Parser.add_join(edit self) {
+  @last_worker = @last_worker.checked_add(1) else fail Problem.no_more_ids
+  @commands.push(:join)
 }
 
 fn Parser.add_outage(edit self, outage: Outage) {

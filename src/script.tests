@@ -57,3 +57,9 @@ test "only a running worker can fail" {
     ..,
   }
 }
+
+test "a worker that joins takes the next number" {
+  expect parse("join\nfail w5\nround", 4, 1)
+    == [:join, :outage(Outage { worker: 5, mishap: :crash }), :rounds(1)]
+  expect parse("join w5", 4, 1) fails Mistake { line_number: 1, problem: :bad_join }
+}
