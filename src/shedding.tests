@@ -1,0 +1,87 @@
+type Few = Int where 0 <= it <= 3
+
+// Which worker each link is on.
+type Layout = Map<Link, WorkerId>
+
+fn link(seeker: Few, vacancy: Few) -> Link { Link { seeker, vacancy, fit: 1 } }
+
+fn rosters_of(layout: Layout) -> Map<Endpoint, Roster> {
+  var rosters = Map<Endpoint, Roster>()
+  for held, worker in layout {
+    for end in held.ends() {
+      empty = Roster { master: worker, holders: [], links: 0, fit: 0 }
+      rosters.get_or_insert(end, empty).holders.push_unique(worker)
+    }
+  }
+
+  rosters
+}
+
+fn mirrors(layout: Layout) -> Int {
+  rosters_of(layout).values().sum(roster => roster.holders.size - 1)
+}
+
+fn links_on(layout: Layout, worker: WorkerId) -> List<Link> {
+  layout.filter((_, owner) => owner == worker).keys()
+}
+
+test "a stray link joins its endpoints, if there's room" {
+  layout: Layout =
+    Map.of_pairs([(link(1, 1), 0), (link(1, 2), 1), (link(2, 1), 1), (link(3, 3), 0)])
+  expect moves(links_on(layout, 0), rosters_of(layout), [Offer { worker: 1, room: 1 }])
+    == [Move { link: link(1, 1), to: 1 }]
+  expect moves(links_on(layout, 0), rosters_of(layout), [Offer { worker: 1, room: 0 }]).is_empty()
+}
+
+test "a link stays if moving it would only trade one mirror for another" {
+  layout: Layout = Map.of_pairs([(link(1, 1), 0), (link(2, 1), 0), (link(1, 2), 1)])
+  expect moves(links_on(layout, 0), rosters_of(layout), [Offer { worker: 1, room: 9 }]).is_empty()
+}
+
+test "givers that plan at the same time leave fewer mirrors, and overfill nobody" (
+  owners: [Few?; 16],
+  round: Few,
+  pass: Pass,
+  spare: Few,
+) {
+  var before: Layout = Map()
+  for at, owner in owners {
+    if owner is some(worker) { before[link(at / 4, at % 4)] = worker }
+  }
+
+  members: List<WorkerId> = [0, 1, 2, 3]
+  limit = spare + (members.map(worker => links_on(before, worker).size).max() else 0)
+  plan = Plan { round, members, share: limit, limit }
+  var offers = List.filled(4, List<Offer>())
+  for worker in members {
+    for (giver, room) in split_room(plan, pass, worker, links_on(before, worker).size) {
+      offers[giver].push(Offer { worker, room })
+    }
+  }
+
+  var after = copy before
+  for giver in members {
+    for move in moves(links_on(before, giver), rosters_of(before), offers[giver]) {
+      after[move.link] = move.to
+    }
+  }
+
+  expect after == before or mirrors(after) < mirrors(before)
+  expect members.all(worker => links_on(after, worker).size <= limit)
+}
+
+test "every worker gets a turn to give to every other" {
+  members = List.filled_by(each(2..10), at => 3 * at)
+  var turns = Set<(WorkerId, WorkerId)>()
+  for round in 1..=4 {
+    for pass in Pass.all {
+      for taker in members {
+        for (giver, _) in split_room(Plan(round, members, 1000, 0), pass, taker, 0) {
+          turns.add((giver, taker))
+        }
+      }
+    }
+  }
+
+  expect turns.size == members.size * (members.size - 1)
+}
