@@ -6,12 +6,15 @@ import ./mailbox { Mail, Mailbox }
 import ./network
 import ./plan { Plan, WorkerId }
 import ./protocol { Packet, Task, board_address }
+import ./shedding { Pass }
 
 // Long enough for a `go`, a batch, its acknowledgment and a `done`.
 const retry_interval = 4 * network.max_delay
 
 // A worker is dropped once it has been silent for this many retry intervals in a row.
 const patience = 40
+
+pub data Policy { slack: u16, sheds_mirrors: Bool }
 
 pub data NoWorkers { round: Int }
 
@@ -33,7 +36,7 @@ type Attempt {
 pub data Outcome { plan: Plan, changes: Changes, dropped: List<Dropped> }
 
 pub type Board {
-  slack: u16,
+  policy: Policy,
   pub readonly members: List<WorkerId>,
   pub readonly ledger: Ledger = Ledger(),
   pub readonly deadline: Int = 0,         // When to call `time_out`.
@@ -45,7 +48,9 @@ pub type Board {
   attempt: Attempt? = none,
 }
 
-pub fn Board.new(take members: List<WorkerId>, slack: u16) -> Board { Board { members, slack } }
+pub fn Board.new(take members: List<WorkerId>, policy: Policy) -> Board {
+  Board { members, policy }
+}
 
 pub fn Board.add_link(edit self, link: Link) {
   require @attempt is none
@@ -106,16 +111,23 @@ pub fn Board.time_out(edit self, now: Int) -> List<Packet> {
 
 fn Board.start_attempt(edit self, now: Int) -> List<Packet> {
   if @members.is_empty() { fail NoWorkers { round: @round } }
-  plan = Plan(@round, @members, @ledger.link_count(), @slack)
+  plan = Plan(@round, @members, @ledger.link_count(), @policy.slack)
   @attempt = Attempt { plan: plan, orders: @agenda(plan) }
   @start_step(now)
 }
 
-// The steps of one round.
+// The steps of one round. Links move before new ones are placed, so a new link is first scored
+// where it was put.
 fn Board.agenda(self, plan: Plan) -> Deque<Order> {
   var orders = Deque<Order>()
   add_steps(edit orders, [:begin(plan)])
   if @has_newcomers { add_steps(edit orders, [:share_loads, :balance, :announce]) }
+
+  if @policy.sheds_mirrors and not @ledger.owners.is_empty() {
+    for pass in Pass.all {
+      add_steps(edit orders, [:appoint, :offer_room(pass), :shed, :announce])
+    }
+  }
 
   // The workers take turns to place, and none is handed more links than it could hold.
   unplaced = @ledger.unplaced(@members)

@@ -1,13 +1,13 @@
 // Runs the board and the workers on the simulated network. Nodes affect each other only by packets.
 import random
-import ./board { Board, Outcome }
+import ./board { Board, Outcome, Policy }
 import ./graph { Link }
 import ./network { Faults, Network, Traffic }
 import ./plan { WorkerId }
 import ./protocol { Packet, board_address }
 import ./worker { Worker }
 
-pub data Setup { workers: Int, slack: u16, faults: Faults, seed: Int }
+pub data Setup { workers: Int, policy: Policy, faults: Faults, seed: Int }
 
 pub data Round { outcome: Outcome, traffic: Traffic, ticks: Int }
 
@@ -31,7 +31,7 @@ pub type Cluster {
 pub fn Cluster.new(setup: Setup) -> Cluster {
   ids = List.filled_by(setup.workers, at => at + 1)
   Cluster {
-    board: Board(ids, setup.slack),
+    board: Board(ids, setup.policy),
     workers: Map.of(ids, id => (id, Worker(id))),
     last_worker: setup.workers,
     // Stream 0 makes up the links.

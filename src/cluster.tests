@@ -8,8 +8,16 @@ import ./work
 // NOTES.md by looking inside the workers, and not by trusting what they report.
 type Trial { cluster: Cluster, links: List<Link> = [], scores: Scores = Map() }
 
-fn trial(workers: Int, faults: Faults = Faults {}, seed: Int = 1, slack: u16 = 20) -> Trial {
-  Trial { cluster: Cluster(Setup { workers, slack, faults, seed }) }
+fn trial(
+  workers: Int,
+  faults: Faults = Faults {},
+  seed: Int = 1,
+  slack: u16 = 20,
+  sheds_mirrors: Bool = true,
+) -> Trial {
+  Trial {
+    cluster: Cluster(Setup { workers, policy: Policy { slack, sheds_mirrors }, faults, seed }),
+  }
 }
 
 fn Trial.add(edit self, link: Link) {
@@ -36,10 +44,23 @@ fn Trial.holders(self, endpoint: Endpoint) -> List<WorkerId> {
 
 fn Trial.mirrors(self) -> Int { @scores.keys().sum(endpoint => @holders(endpoint).size - 1) }
 
+fn Trial.mirrors_reported(self) -> Int {
+  @cluster.board.ledger.results.values().sum(result => result.verdict.mirrors)
+}
+
 fn Trial.round(edit self) -> ignorable Round {
+  members_before = @cluster.board.outcome?.plan.members
+  mirrors_before = @mirrors_reported()
+  placed_before = @cluster.board.ledger.owners.size
   round = @cluster.run_round()
   @scores = single_machine.score_round(@links, @scores)
   expect @cluster.board.ledger.scores() == @scores
+  @expect_preferred_workers(placed_before, round.outcome.plan.limit)
+  if members_before == round.outcome.plan.members and placed_before == @links.size {
+    // Only shedding has happened, so if any link has moved, there are fewer mirrors.
+    expect @mirrors_reported() <= mirrors_before - min(round.outcome.changes.moved, 1)
+  }
+
   if @is_intact() {
     @expect_each_link_on_one_worker(round.outcome.plan.limit)
     @expect_one_master_each()
@@ -57,6 +78,20 @@ fn Trial.expect_each_link_on_one_worker(self, limit: Int) {
 
   expect Set.of(owners.keys()) == Set.of(@links)
   expect owners == @cluster.board.ledger.owners
+}
+
+// Nothing moves after the new links are placed, so each one found the earlier ones where they are
+// now.
+fn Trial.expect_preferred_workers(self, first_new: Int, limit: Int) {
+  var loads = Map.of(@cluster.board.members, id => (id, 0)), held = Set<(WorkerId, Endpoint)>()
+  for at, link in @links {
+    owner = @cluster.board.ledger.owners[link]
+    best =
+      loads.keys().filter(id => loads[id] < limit and link.ends().all(end => held.has((id, end))))
+    if at >= first_new { expect best.is_empty() or best.has(owner) }
+    loads[owner] += 1
+    for end in link.ends() { held.add((owner, end)) }
+  }
 }
 
 fn Trial.expect_one_master_each(self) {
@@ -99,24 +134,22 @@ test "the rules hold in every round, whatever the network and the machines do" (
   run.round()
 }
 
-test "a new link goes to a worker with room that holds both endpoints" {
-  var run = trial(4), preferred = 0
-  run.generate(40, 10)
-  run.round()
-  for turn in 0..120 {
-    link = Link { seeker: 101 + turn % 40, vacancy: 1 + turn * 7 % 9, fit: 50 }
-    if run.links.any(known => known.ends() == link.ends()) { continue }
-    both = run.holders(link.ends()[0]).filter(id => run.holders(link.ends()[1]).has(id))
-    loads = Map.of(both, id => (id, run.work(id).shard.links.size))
-    run.add(link)
-    limit = run.round().outcome.plan.limit
-    best = both.filter(id => loads[id] < limit)
-    if best.is_empty() { continue }
-    expect best.has(run.cluster.board.ledger.owners[link])
-    preferred += 1
+test "the rules hold for a crowd that arrives over several rounds" {
+  var run = trial(4)
+  for _ in 0..3 {
+    run.generate(60, 20)
+    run.round()
   }
+}
 
-  expect preferred > 30
+test "shedding lowers the mirror count until it settles" {
+  var run = trial(4)
+  run.generate(150, 40)
+  run.round()
+  at_first = run.mirrors()
+  for _ in 0..8 { run.round() }
+  expect run.mirrors() < at_first
+  expect run.round().outcome.changes.moved == 0
 }
 
 test "scoring costs one partial score and one update for each mirror" {
@@ -177,7 +210,7 @@ test "a round can't be scored once every worker is gone" {
 }
 
 test "workers that join are given their share of the links" {
-  var run = trial(2)
+  var run = trial(2, sheds_mirrors: false)
   run.generate(60, 10)
   run.round()
   run.cluster.join()

@@ -15,6 +15,7 @@ data Options {
   script: cli.FileOrDash,  // the script, or - for standard input
   workers: Workers = 4,    // start with N workers
   slack: u16 = 20,         // let a worker hold N percent more than an even share
+  keep_mirrors: Bool,      // don't move links to shed mirrors
   loss: Percent = 0,       // lose N percent of the packets
   repeats: Percent = 0,    // deliver N percent of the packets twice
   seed: Int = 1,           // the seed of every random choice
@@ -32,7 +33,7 @@ fn read_script(options: Options) -> List<Command> {
 fn run(commands: [Command], options: Options) {
   var cluster = Cluster(Setup {
     workers: options.workers,
-    slack: options.slack,
+    policy: board.Policy { slack: options.slack, sheds_mirrors: not options.keep_mirrors },
     faults: Faults { loss: options.loss, repeats: options.repeats },
     seed: options.seed,
   })

@@ -28,8 +28,10 @@ test "prints each round's mirrors, traffic and highest scores" with scenarios {
           s1          13172  2 links, master w1, 0 mirrors
 
       """
-    expect run_command("tiny --workers 2 --top 2") == CommandResult { stdout: expected }
-    expect run_command("- --workers 2 --top 2", input: tiny) == CommandResult { stdout: expected }
+    expect run_command("tiny --workers 2 --top 2 --keep-mirrors")
+      == CommandResult { stdout: expected }
+    expect run_command("- --workers 2 --top 2 --keep-mirrors", input: tiny)
+      == CommandResult { stdout: expected }
   })
 }
 
@@ -43,7 +45,7 @@ test "--all lists every score" with scenarios {
 
 test "a failure is reported in the round that notices it" with scenarios {
   with_tool(() => {
-    result = run_command("- --workers 2", input: "{tiny}fail w1 at 25\nround\n")
+    result = run_command("- --workers 2 --keep-mirrors", input: "{tiny}fail w1 at 25\nround\n")
     expected = """
       round 3: 1 worker, 3 links, 4 endpoints, 0 mirrors
         dropped  w1 fell silent while scoring, so the round started over
@@ -57,7 +59,21 @@ test "links move to a worker that joins" with scenarios {
   with_tool(() => {
     result = run_command("- --workers 1", input: "{tiny}join\nround\n")
     expect result.exit_code == 0
-    expect result.stdout.contains("0 recovered, 1 moved\n  loads    w1=2 w2=1 (limit 2)")
+
+    // s1's first link moves to even out the loads, and its second follows to shed s1's mirror.
+    expect result.stdout.contains("0 recovered, 2 moved\n  loads    w1=1 w2=2 (limit 2)")
+  })
+}
+
+test "mirrors are shed between rounds, unless they're kept" with scenarios {
+  with_tool(() => {
+    // The third link joins two parts that were placed apart.
+    input = "link s1 v1 9\nlink s2 v2 9\nlink s1 v2 9\nround 2\n"
+    shed = run_command("- --workers 2 --slack 50", input).stdout
+    expect shed.contains("round 1: 2 workers, 3 links, 4 endpoints, 1 mirror\n")
+    expect shed.contains("round 2: 2 workers, 3 links, 4 endpoints, 0 mirrors\n")
+    kept = run_command("- --workers 2 --slack 50 --keep-mirrors", input).stdout
+    expect kept.contains("round 2: 2 workers, 3 links, 4 endpoints, 1 mirror\n")
   })
 }
 

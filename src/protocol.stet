@@ -9,6 +9,7 @@ import ./graph { Endpoint, Link }
 import ./plan { Plan, WorkerId }
 import ./scoring { Partial }
 import ./shard { Holding, Parcel }
+import ./shedding { Pass }
 
 // A worker's number, or the board's address.
 pub type Address = Int
@@ -19,6 +20,8 @@ pub type Task =
   | begin(Plan)
   | share_loads       // Workers tell each other how many links they hold.
   | balance           // Those above an even share send their excess to those below it.
+  | offer_room(Pass)  // The takers of a pass offer their room to the givers.
+  | shed              // The givers send away links that keep needless mirrors alive.
   | receive           // Nothing but taking in mail. The board hands a wave of links to a placer.
   | look_up           // The placer asks the homes who holds its links' endpoints.
   | answer(WorkerId)  // The homes answer that placer, and everyone tells it their load.
@@ -39,6 +42,7 @@ pub type Entry =
   | lookup(Endpoint)
   | found(Endpoint, Roster)
   | load(Int)
+  | room(Int)
   | holding(Endpoint, Holding)
   | roster(Endpoint, Roster)
   | partial(Endpoint, Partial)

@@ -37,6 +37,7 @@ fn dropped_lines(round: Round) -> List<Text> {
 table activity(task: Task) -> Str {
   :begin(_)                                    => "starting"
   :share_loads or :balance                     => "evening out the loads"
+  :offer_room(_) or :shed                      => "shedding mirrors"
   :receive or :look_up or :answer(_) or :place => "placing links"
   :announce or :appoint                        => "updating the directory"
   :gather or :apply or :finish                 => "scoring"

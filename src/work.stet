@@ -1,6 +1,6 @@
 // What a worker knows, and what it does in each step of a round. It sees only its own state and its
 // mail.
-import ./balance { Move }
+import ./balance { Move, Offer }
 import ./directory { Directory, Roster }
 import ./graph { Endpoint, Link }
 import ./mailbox { Letter, Mail }
@@ -9,6 +9,7 @@ import ./plan { Plan, WorkerId }
 import ./protocol { Address, Task, Verdict, board_address }
 import ./scoring { Partials, Standing, Standings }
 import ./shard { Parcel, Shard }
+import ./shedding { Pass }
 
 pub type Work {
   id: WorkerId,
@@ -26,6 +27,7 @@ type Input {
   lookups: List<(Address, Endpoint)> = [],
   found: List<(Endpoint, Roster)> = [],
   loads: List<Load> = [],
+  offers: List<Offer> = [],
   partials: Partials = Map(),
 }
 
@@ -38,6 +40,8 @@ pub fn Work.perform(edit self, task: Task, letters: [Letter]) -> Mail {
     :begin(plan) => @begin(plan, edit mail)
     :share_loads => for member in @plan.members { mail.post(member, :load(@shard.links.size)) }
     :balance => @balance(input, edit mail)
+    :offer_room(pass) => @offer_room(pass, edit mail)
+    :shed => @give(shedding.moves(@shard.links.keys(), @rosters, input.offers), edit mail)
     :receive => {}
     :look_up => @look_up(edit mail)
     :answer(placer) => @answer(placer, input, edit mail)
@@ -68,6 +72,7 @@ fn Work.read(edit self, letters: [Letter]) -> Input {
         :lookup(endpoint) => input.lookups.push((letter.from, endpoint))
         :found(endpoint, roster) => input.found.push((endpoint, roster))
         :load(links) => input.loads.push(Load { worker: letter.from, links })
+        :room(room) => input.offers.push(Offer { worker: letter.from, room })
         :partial(endpoint, partial) => scoring.add(edit input.partials, endpoint, partial)
         :verdict(_, _) | :receipt(_) => panic("a worker got the board's mail")
       }
@@ -91,6 +96,12 @@ fn Work.begin(edit self, plan: Plan, edit mail: Mail) {
 fn Work.balance(edit self, input: Input, edit mail: Mail) {
   offers = balance.allot(input.loads, @plan.share, @id)
   @give(balance.moves(@shard.links.keys(), @rosters, offers), edit mail)
+}
+
+fn Work.offer_room(self, pass: Pass, edit mail: Mail) {
+  for (giver, room) in shedding.split_room(@plan, pass, @id, @shard.links.size) {
+    mail.post(giver, :room(room))
+  }
 }
 
 // A link leaves here in one step and is stored in the next, and no step in between scores it.
