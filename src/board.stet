@@ -112,7 +112,7 @@ pub fn Board.time_out(edit self, now: Int) -> List<Packet> {
 fn Board.start_attempt(edit self, now: Int) -> List<Packet> {
   if @members.is_empty() { fail NoWorkers { round: @round } }
   plan = Plan(@round, @members, @ledger.link_count(), @policy.slack)
-  @attempt = Attempt { plan: plan, orders: @agenda(plan) }
+  @attempt = Attempt { plan, orders: @agenda(plan) }
   @start_step(now)
 }
 

@@ -18,7 +18,30 @@ pub data Partial { points: Int = 0, links: Int = 0 }
 pub type Standings = Map<Endpoint, Standing>
 pub type Partials = Map<Endpoint, Partial>
 
+spec fn points_of(partials: Partials, endpoint: Endpoint) -> Int {
+  partials.get(endpoint)?.points else 0
+}
+
+// What a link should bring to an endpoint: a part of the score at its other end, if it touches it.
+spec fn due(link: Link, endpoint: Endpoint, standings: Standings) -> Int {
+  match endpoint {
+    :seeker(id) if id == link.seeker => part_of(standings.get(:vacancy(link.vacancy)), link.fit)
+    :vacancy(id) if id == link.vacancy => part_of(standings.get(:seeker(link.seeker)), link.fit)
+    else => 0
+  }
+}
+
+spec fn part_of(standing: Standing?, fit: Int) -> Int {
+  if standing is some(whole) and whole.fit != 0 { whole.score * fit / whole.fit } else { 0 }
+}
+
 pub fn add(edit partials: Partials, endpoint: Endpoint, more: Partial) {
+  // The points go to that endpoint in full, and to no other.
+  claim every other: Endpoint {
+    points_of(partials, other)
+      == points_of(old partials, other) + if other == endpoint { more.points } else { 0 }
+  }
+
   edit partial = partials.get_or_insert(endpoint, Partial {})
   partial.points += more.points
   partial.links += more.links
@@ -26,8 +49,17 @@ pub fn add(edit partials: Partials, endpoint: Endpoint, more: Partial) {
 
 // Adds up what one worker's links bring to each of their endpoints.
 pub fn gather(links: [Link], standings: Standings) -> Partials {
+  // Each link contributes exactly once to each of its two endpoints, and to nothing else.
+  claim every end: Endpoint {
+    points_of(result, end) == links.sum(link => due(link, end, standings))
+  }
+
   var partials: Partials = Map()
-  for link in links {
+  for at, link in links {
+    invariant every end: Endpoint {
+      points_of(partials, end) == links[..at].sum(link => due(link, end, standings))
+    }
+
     [seeker, vacancy] = link.ends()
     add(edit partials, seeker, carried(link, standings[vacancy]))
     add(edit partials, vacancy, carried(link, standings[seeker]))
@@ -41,3 +73,26 @@ fn carried(link: Link, from: Standing) -> Partial {
 }
 
 pub fn next_score(points: Int) -> Int { base_score + points * kept_percent / 100 }
+
+// However the links are ordered and divided among workers, their subtotals add up to the same
+// points.
+pub proof fn division_is_harmless(
+  links: [Link],
+  shards: [List<Link>],
+  end: Endpoint,
+  standings: Standings,
+) {
+  require is_permutation(shards.flat_map(shard => shard), links)
+  claim shards.sum(shard => shard.sum(link => due(link, end, standings)))
+    == links.sum(link => due(link, end, standings))
+
+  subtotals_add_up(shards, end, standings)
+  permutation_sum(shards.flat_map(shard => shard), links, link => due(link, end, standings))
+}
+
+proof fn subtotals_add_up(shards: [List<Link>], end: Endpoint, standings: Standings) {
+  claim shards.sum(shard => shard.sum(link => due(link, end, standings)))
+    == shards.flat_map(shard => shard).sum(link => due(link, end, standings))
+
+  if shards.size > 0 { subtotals_add_up(shards[..shards.size - 1], end, standings) }
+}
