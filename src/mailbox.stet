@@ -28,6 +28,22 @@ pub fn Mailbox.new(address: Address) -> Mailbox { Mailbox { address } }
 pub fn Mailbox.open(edit self, step: Int) -> List<Letter> {
   require step > @step
 
+  // The letters are exactly the batches that were filed for the step before, each of them once.
+  claim every letter in result {
+    letter.step == step - 1 and (old @inbox).get((step - 1, letter.from)) == letter.batch
+  }
+
+  claim every key, _ in old @inbox {
+    key.0 != step - 1 or any letter in result { letter.from == key.1 }
+  }
+
+  claim result.size == (old @inbox).count((key, _) => key.0 == step - 1)
+
+  // They can't be read again, and an early batch is kept.
+  claim every key: (Int, Address) {
+    @inbox.get(key) == if key.0 >= step { (old @inbox).get(key) } else { none }
+  }
+
   letters = @inbox.map((key, batch) => Letter { step: key.0, from: key.1, batch })
 
   // A quick sender's batch for this step may be here already.
@@ -59,11 +75,23 @@ pub fn Mailbox.is_settled(self) -> Bool { @unacknowledged.is_empty() }
 
 // Files a batch, and returns its acknowledgment.
 pub fn Mailbox.accept(edit self, from: Address, step: Int, batch: Batch) -> Packet {
+  // A batch that's acknowledged has been filed, unless its step is over. No other is disturbed.
+  claim every key: (Int, Address) {
+    @inbox.get(key)
+      == if key == (step, from) and step >= @step { batch } else { (old @inbox).get(key) }
+  }
+
   if step >= @step { @inbox[(step, from)] = batch }
   Packet { from: @address, to: from, step, body: :ack }
 }
 
 // Returns true if this was the last acknowledgment that the step was waiting for.
 pub fn Mailbox.acknowledge(edit self, from: Address, step: Int) -> Bool {
+  // A batch is only given up on when its own receiver acknowledges this very step.
+  claim every to: Address {
+    @unacknowledged.has(to)
+      == ((old @unacknowledged).has(to) and not (to == from and step == @step))
+  }
+
   step == @step and @unacknowledged.swap_remove(from) is not none and @is_settled()
 }

@@ -24,20 +24,41 @@ pub fn Placer.new(limit: Int, take loads: List<Load>, rosters: [(Endpoint, Roste
   Placer { limit, loads, spreads }
 }
 
+spec fn Placer.holds(self, worker: WorkerId, endpoint: Endpoint) -> Bool {
+  @spreads.get(endpoint) is some(spread) and spread.holders.has(worker)
+}
+
+spec fn Placer.holds_both(self, worker: WorkerId, link: Link) -> Bool {
+  @holds(worker, :seeker(link.seeker)) and @holds(worker, :vacancy(link.vacancy))
+}
+
 pub fn Placer.place(edit self, link: Link) -> WorkerId {
+  // The chosen worker had room, and holds both endpoints if any worker with room did.
+  claim any load in old @loads { load.worker == result and load.links < @limit }
+  claim every load in old @loads {
+    if load.links < @limit and (old self).holds_both(load.worker, link) {
+      (old self).holds_both(result, link)
+    }
+  }
+
+  // The next link sees this one.
+  claim @holds_both(result, link)
+
   [seeker, vacancy] = link.ends()
   unheld = Spread {}
   at = choose(@loads, @limit, @spreads.get(seeker) else unheld, @spreads.get(vacancy) else unheld)
     else panic("the limit leaves room for every link")
   worker = @loads[at].worker
   @loads[at].links += 1
-  for end in [seeker, vacancy] {
-    edit spread = @spreads.get_or_insert(end, Spread {})
-    spread.holders.add(worker)
-    spread.links += 1
-  }
-
+  @record(seeker, worker)
+  @record(vacancy, worker)
   worker
+}
+
+fn Placer.record(edit self, endpoint: Endpoint, worker: WorkerId) {
+  edit spread = @spreads.get_or_insert(endpoint, Spread {})
+  spread.holders.add(worker)
+  spread.links += 1
 }
 
 // Returns a position in `loads`, or none if no worker has room.
