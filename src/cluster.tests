@@ -229,3 +229,13 @@ test "a newcomer can take over from the only other worker" {
   run.cluster.schedule(Outage { worker: 1, mishap: :crash })
   expect run.round().outcome.changes == ledger.Changes { recovered: run.links.size }
 }
+
+test "the rules hold when a terrible network gets healthy workers dropped" {
+  var run = trial(12, Faults { loss: 60, repeats: 30 }), dropped = 0
+  for _ in 0..4 {
+    run.generate(10, 6)
+    dropped += run.round().outcome.dropped.size
+  }
+
+  expect dropped > 0
+}

@@ -98,3 +98,13 @@ test "a script that can't be used ends the run before any round" with scenarios 
       == CommandResult { exit_code: 2, stderr: "mirrors: line 2: no round follows this line\n" }
   })
 }
+
+const demo: [u8] = embed "../examples/demo.txt"
+
+test "the demo runs to its end" with scenarios {
+  with_tool(() => {
+    result = run_command("-", input: demo.utf8_lossy())
+    expect result.exit_code == 0 and result.stdout.count("fell silent") == 2
+    expect result.stdout.contains("round 6: 3 workers")
+  })
+}
