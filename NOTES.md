@@ -17,3 +17,20 @@
 4. Each endpoint has exactly one master in a round, and that master holds one of its links.
 5. No worker scores a round with more links than it has room for.
 6. Moving links to shed mirrors never leaves more mirrors than there were.
+
+## Other rules that a user would notice
+- The whole script is read first, so a mistake in it stops the run before any round. It has to end
+  with a `round`, unless it's empty.
+- A seeker and a vacancy can be linked only once, and a link is never removed.
+- Generated seekers are numbered after the highest seeker so far.
+- A script can fail or stall each worker only once. A tick that's past the end of the next round falls
+  in a later one, or never comes.
+- The board drops a worker after about 800 ticks of silence. With more than about half of the packets
+  lost, that can happen to a healthy one. A dropped worker never comes back, and its number isn't reused.
+- A worker that fails after finishing its part of a round is dropped in the next.
+- The limit is an even share of the links, rounded up, plus `--slack` percent, rounded down. With no
+  slack, there's little or no room to shed mirrors.
+- An endpoint is popular once it has more than two links for each worker.
+- A tie for master goes to the lowest worker. Equal scores are listed vacancies first, then by number.
+- Traffic includes what's sent again and what's sent in an abandoned try at a round, but not what a
+  worker sends to itself.
