@@ -87,7 +87,6 @@ pub proof fn division_is_harmless(
     == links.sum(link => due(link, end, standings))
 
   subtotals_add_up(shards, end, standings)
-  permutation_sum(shards.flat_map(shard => shard), links, link => due(link, end, standings))
 }
 
 proof fn subtotals_add_up(shards: [List<Link>], end: Endpoint, standings: Standings) {
