@@ -38,8 +38,8 @@ The exit code is 1 if no worker is left, 2 for a bad script or option, and 3 if 
 
 Links are *placed* when they're new, *recovered* from a dropped worker, or *moved* between workers.
 *Entries* are what the packets carried: links, news of who holds what, partial scores for masters,
-updates for mirrors, and results for the board. Each mirror costs one partial and one update a round.
-The three highest scores are listed, and `--top N` or `--all` lists more.
+updates for mirrors, and results for the board. Each mirror costs one partial and one update a round,
+unless they have to be sent again. The three highest scores are listed, and `--top N` or `--all` lists more.
 
 A score starts at 10000. In each round, an endpoint splits its score among its links in proportion to
 their fit, rounding each part down. Its new score is 1500, plus 85% of what its links bring it, rounded
@@ -67,8 +67,9 @@ the round starts over.
 ## What's proved, checked and tested
 
 **Proved,** about single functions:
-- A worker's partial scores count each link that it's given exactly once at each end. A master adds each
-  partial score in full, and the total is the same however the links are divided.
+- A worker's partial scores count each link that it's given exactly once at each end. Adding a
+  partial score credits all of it to its own endpoint, and the total is the same however the links are
+  divided. That each partial score reaches its master is checked as the program runs.
 - Going by what it knows, a placer picks a worker with room, and one that holds both endpoints if any
   with room does. The limit leaves room for every link. That its knowledge is up to date is only tested.
 - The master that a home appoints is a holder with the most links, among those that it has on record.
