@@ -24,6 +24,7 @@ delays, reorders, loses and repeats packets. The same script and options always 
 | `round`, `round 5` | One round is scored, or five. |
 
 The exit code is 1 if no worker is left, 2 for a bad script or option, and 3 if output was lost.
+Only memory limits the numbers of workers and links, and running out of it exits with 102.
 
 ## Reading the output
 
