@@ -51,6 +51,11 @@ pub fn Cluster.join(edit self) {
 pub fn Cluster.schedule(edit self, outage: Outage) { @outages.push((@network.now, outage)) }
 
 pub fn Cluster.run_round(edit self) -> Round {
+  @run_watched_round((_, _) => {})
+}
+
+// Calls `watch` as each packet comes off the network, so that tests can look inside a round.
+fn Cluster.run_watched_round(edit self, watch: fn(Cluster, Packet)) -> Round {
   started = @network.now
   @send(@board.start_round(started))
   loop {
@@ -59,7 +64,10 @@ pub fn Cluster.run_round(edit self) -> Round {
     }
 
     match @network.wait(@board.deadline) {
-      some(packet) => @deliver(packet)
+      some(packet) => {
+        watch(self, packet)
+        @deliver(packet)
+      }
       none => {
         @send(@board.time_out(@network.now))
         @release_dropped()

@@ -1,12 +1,74 @@
 import ./generate
 import ./graph { Endpoint, Scores }
 import ./ledger
+import ./protocol { Task }
 import ./single_machine
 import ./work
 
 // A cluster, with what a single machine would know. Each round is checked against the rules in
 // NOTES.md by looking inside the workers, and not by trusting what they report.
-type Trial { cluster: Cluster, links: List<Link> = [], scores: Scores = Map() }
+type Trial {
+  cluster: Cluster,
+  sheds_mirrors: Bool,
+  links: List<Link> = [],
+  scores: Scores = Map(),
+  witness: Witness = Witness {},  // What it saw of the latest round.
+}
+
+// Which worker each link is on.
+type Layout = Map<Link, WorkerId>
+
+// Returns none if a worker has crashed, since its memory is gone.
+fn layout_of(cluster: Cluster) -> Layout? {
+  var layout: Layout = Map()
+  for id in cluster.board.members {
+    for link in try (try cluster.workers.get(id)).work?.shard.links {
+      expect layout.put(link, id) is none
+    }
+  }
+
+  layout
+}
+
+fn mirrors_in(layout: Layout) -> Int {
+  var replicas = Set<(Endpoint, WorkerId)>()
+  for link, id in layout {
+    for end in link.ends() { replicas.add((end, id)) }
+  }
+
+  replicas.size - Set.of(replicas.map(replica => replica.0)).size
+}
+
+// Looks at the workers between the steps of a round. So it sees what shedding did by itself, even
+// if links also arrive, are evened out or are recovered in that round.
+type Witness {
+  step: Int = 0,
+  tasks: List<Task> = [],  // The steps of the latest try at the round.
+  before_pass: Layout? = none,
+  savings: List<Int> = [],  // How many mirrors each pass of that try has shed.
+}
+
+fn Witness.watch(edit self, cluster: Cluster, packet: Packet) {
+  // When a step's first `go` arrives, every worker has done the last step and none has begun this.
+  :go(task) = packet.body else return
+  if packet.step <= @step { return }
+  @step = packet.step
+  if task is :begin(_) { self = Witness { step: @step } }
+
+  // Links that are sent in one step have been stored by the end of the next.
+  if @tasks.last_items(2) is [:shed, _] { @judge_pass(cluster) }
+  if task is :shed { @before_pass = layout_of(cluster) }
+  @tasks.push(task)
+}
+
+fn Witness.judge_pass(edit self, cluster: Cluster) {
+  before = @before_pass.take() else return
+  after = layout_of(cluster) else return
+  expect Set.of(after.keys()) == Set.of(before.keys())
+  saving = mirrors_in(before) - mirrors_in(after)
+  expect after == before or saving > 0
+  @savings.push(saving)
+}
 
 fn trial(
   workers: Int,
@@ -17,6 +79,7 @@ fn trial(
 ) -> Trial {
   Trial {
     cluster: Cluster(Setup { workers, policy: Policy { slack, sheds_mirrors }, faults, seed }),
+    sheds_mirrors,
   }
 }
 
@@ -52,7 +115,13 @@ fn Trial.round(edit self) -> ignorable Round {
   members_before = @cluster.board.outcome?.plan.members
   mirrors_before = @mirrors_reported()
   placed_before = @cluster.board.ledger.owners.size
-  round = @cluster.run_round()
+  var witness = Witness { step: @witness.step }
+  round = @cluster.run_watched_round((cluster, packet) => witness.watch(cluster, packet))
+  @witness = witness
+
+  // Both passes are made, and judged, in every round that has links from an earlier one.
+  expect @witness.savings.size == if @sheds_mirrors and placed_before > 0 { 2 } else { 0 }
+
   @scores = single_machine.score_round(@links, @scores)
   expect @cluster.board.ledger.scores() == @scores
   @expect_preferred_workers(placed_before, round.outcome.plan.limit)
@@ -150,6 +219,21 @@ test "shedding lowers the mirror count until it settles" {
   for _ in 0..8 { run.round() }
   expect run.mirrors() < at_first
   expect run.round().outcome.changes.moved == 0
+}
+
+test "mirrors are shed in a round in which links arrive, a worker joins or one is dropped" {
+  var run = trial(4)
+  run.generate(150, 40)
+  run.round()
+  (arrives, joins, crashes) = (each(false, true), each(false, true), each(false, true))
+  if arrives { run.generate(20, 40) }
+  if joins { run.cluster.join() }
+  if crashes {
+    run.cluster.schedule(Outage { worker: 2, mishap: :crash, after: 60 })
+  }
+
+  expect run.round().outcome.dropped.size == Int(crashes)
+  expect run.witness.savings.sum() > 0
 }
 
 test "scoring costs one partial score and one update for each mirror" {
