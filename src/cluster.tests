@@ -1,7 +1,7 @@
 import ./generate
 import ./graph { Endpoint, Scores }
 import ./ledger
-import ./protocol { Task }
+import ./protocol { Entry, Task }
 import ./single_machine
 import ./work
 
@@ -45,15 +45,20 @@ type Witness {
   step: Int = 0,
   tasks: List<Task> = [],  // The steps of the latest try at the round.
   before_pass: Layout? = none,
-  savings: List<Int> = [],  // How many mirrors each pass of that try has shed.
+  stale: List<Packet> = [],  // What has come from workers that were already dropped.
+  savings: List<Int> = [],   // How many mirrors each pass of that try has shed.
 }
 
 fn Witness.watch(edit self, cluster: Cluster, packet: Packet) {
+  if packet.from != board_address and not cluster.board.members.has(packet.from) {
+    @stale.push(packet)
+  }
+
   // When a step's first `go` arrives, every worker has done the last step and none has begun this.
   :go(task) = packet.body else return
   if packet.step <= @step { return }
   @step = packet.step
-  if task is :begin(_) { self = Witness { step: @step } }
+  if task is :begin(_) { self = Witness { step: @step, stale: @stale } }
 
   // Links that are sent in one step have been stored by the end of the next.
   if @tasks.last_items(2) is [:shed, _] { @judge_pass(cluster) }
@@ -272,6 +277,66 @@ test "a worker may crash or stall at any tick of a round" {
     expect dropped.map(drop => drop.worker) == [worker]
     expect run.is_intact()
   }
+}
+
+test "a stalled worker wakes up and sends stale mail, which changes nothing" {
+  var before = trial(3)
+  before.generate(10, 4)
+  before.round()
+  before.generate(10, 4)
+  var undisturbed = copy before, entries = List<Entry>()
+  for after in 0..undisturbed.round().ticks by 3 {
+    var stalled = copy before, stale = List<Packet>()
+    stalled.cluster.schedule(Outage { worker: 2, mishap: :stall, after })
+
+    // This one is cut off at the same tick, but never wakes up.
+    var crashed = copy stalled
+    crashed.cluster.schedule(Outage { worker: 2, mishap: :crash, after })
+
+    // That's long enough to notice the silence, and for the slowest packet to arrive.
+    for _ in 0..4 {
+      expect stalled.round().outcome.changes == crashed.round().outcome.changes
+      expect stalled.cluster.board.ledger == crashed.cluster.board.ledger
+      stale += stalled.witness.stale
+    }
+
+    // It has answered the board's calls, which went on for as long as it was cut off.
+    expect stale.count(packet => packet.body is :busy | :done) > 30
+    for packet in stale {
+      if packet.body is :batch(batch) { entries += batch.value }
+    }
+  }
+
+  // Any of these would break a rule if it were read.
+  expect entries.any(entry => entry is :link(_))
+  expect entries.any(entry => entry is :holding(_, _))
+  expect entries.any(entry => entry is :partial(_, _))
+  expect entries.any(entry => entry is :score(_, _))
+  expect entries.any(entry => entry is :verdict(_, _))
+  expect entries.any(entry => entry is :receipt(_))
+}
+
+test "packets to and from a stalled worker are held until it's dropped, and then all arrive" {
+  var cluster = trial(2).cluster
+  cluster.schedule(Outage { worker: 2, mishap: :stall })
+  held: List<Packet> = [
+    Packet { from: 1, to: 2, step: 0, body: :batch(Frozen.of([:load(6)])) },
+    Packet { from: 2, to: 1, step: 0, body: :batch(Frozen.of([:load(7)])) },
+  ]
+
+  for packet in held { cluster.deliver(packet) }
+  cluster.release_dropped()
+  expect cluster.network.wait(1000) is none
+
+  var late = List<Packet>()
+  for _ in 0..10 {
+    _ = cluster.run_watched_round((seen, packet) => if held.has(packet) {
+      expect seen.board.members == [1]
+      late.push(packet)
+    })
+  }
+
+  expect late.sorted_by(packet => packet.from) == held
 }
 
 test "only a dropped worker's links are recovered" {
