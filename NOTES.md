@@ -25,8 +25,10 @@
 - Generated seekers are numbered after the highest seeker so far.
 - A script can fail or stall each worker only once. A tick that's past the end of the next round falls
   in a later one, or never comes.
-- The board drops a worker after about 800 ticks of silence. With more than about half of the packets
-  lost, that can happen to a healthy one. A dropped worker never comes back, and its number isn't reused.
+- The board drops a worker after 800 ticks of silence, in which it has called it 40 times. With more than
+  about half of the packets lost, that soon happens to a healthy one. Below that it takes rare bad luck:
+  at 45%, about once in a thousand rounds of 16 workers.
+- A dropped worker never comes back, and its number isn't reused.
 - A worker that fails after finishing its part of a round is dropped in the next.
 - The limit is an even share of the links, rounded up, plus `--slack` percent, rounded down. With no
   slack, there's little or no room to shed mirrors.

@@ -379,6 +379,14 @@ test "a newcomer can take over from the only other worker" {
   expect run.round().outcome.changes == ledger.Changes { recovered: run.links.size }
 }
 
+// At this loss, a worker misses all its calls in about one step in a million. With half as many
+// calls, it would be one in a thousand, and this run has about ten thousand.
+test "healthy workers last a hundred rounds with nearly half of the packets lost" {
+  var run = trial(8, Faults { loss: 45 })
+  run.generate(6, 4)
+  for _ in 0..100 { expect run.round().outcome.dropped.is_empty() }
+}
+
 test "the rules hold when a terrible network gets healthy workers dropped" {
   var run = trial(12, Faults { loss: 60, repeats: 30 }), dropped = 0
   for _ in 0..4 {
