@@ -13,6 +13,10 @@ pub type Scores = Map<Endpoint, Int>
 
 pub fn Link.ends(self) -> [Endpoint; 2] { [:seeker(@seeker), :vacancy(@vacancy)] }
 
+pub spec fn Link.touches(self, endpoint: Endpoint) -> Bool {
+  endpoint == :seeker(@seeker) or endpoint == :vacancy(@vacancy)
+}
+
 // The name that scripts and reports use, such as s12 or v3.
 pub fn Endpoint.label(self) -> Text {
   match self {

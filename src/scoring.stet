@@ -22,6 +22,10 @@ spec fn points_of(partials: Partials, endpoint: Endpoint) -> Int {
   partials.get(endpoint)?.points else 0
 }
 
+spec fn links_of(partials: Partials, endpoint: Endpoint) -> Int {
+  partials.get(endpoint)?.links else 0
+}
+
 // What a link should bring to an endpoint: a part of the score at its other end, if it touches it.
 spec fn due(link: Link, endpoint: Endpoint, standings: Standings) -> Int {
   match endpoint {
@@ -36,10 +40,19 @@ spec fn part_of(standing: Standing?, fit: Int) -> Int {
 }
 
 pub fn add(edit partials: Partials, endpoint: Endpoint, more: Partial) {
-  // The points go to that endpoint in full, and to no other.
+  // The points and the count of links go to that endpoint in full, and to no other.
   claim every other: Endpoint {
     points_of(partials, other)
       == points_of(old partials, other) + if other == endpoint { more.points } else { 0 }
+  }
+
+  claim every other: Endpoint {
+    links_of(partials, other)
+      == links_of(old partials, other) + if other == endpoint { more.links } else { 0 }
+  }
+
+  claim every other: Endpoint {
+    partials.has(other) == (other == endpoint or (old partials).has(other))
   }
 
   edit partial = partials.get_or_insert(endpoint, Partial {})
@@ -54,10 +67,28 @@ pub fn gather(links: [Link], standings: Standings) -> Partials {
     points_of(result, end) == links.sum(link => due(link, end, standings))
   }
 
+  // The count that a master checks is the number of links that contributed.
+  claim every end: Endpoint {
+    links_of(result, end) == links.count(link => link.touches(end))
+  }
+
+  // An endpoint has a partial score if it has a link here, even one that brings it no points.
+  claim every end: Endpoint {
+    result.has(end) == any link in links { link.touches(end) }
+  }
+
   var partials: Partials = Map()
   for at, link in links {
     invariant every end: Endpoint {
       points_of(partials, end) == links[..at].sum(link => due(link, end, standings))
+    }
+
+    invariant every end: Endpoint {
+      links_of(partials, end) == links[..at].count(link => link.touches(end))
+    }
+
+    invariant every end: Endpoint {
+      partials.has(end) == any link in links[..at] { link.touches(end) }
     }
 
     [seeker, vacancy] = link.ends()
@@ -75,7 +106,7 @@ fn carried(link: Link, from: Standing) -> Partial {
 pub fn next_score(points: Int) -> Int { base_score + points * kept_percent / 100 }
 
 // However the links are ordered and divided among workers, their subtotals add up to the same
-// points.
+// points and the same count of links.
 pub proof fn division_is_harmless(
   links: [Link],
   shards: [List<Link>],
@@ -85,6 +116,8 @@ pub proof fn division_is_harmless(
   require is_permutation(shards.flat_map(shard => shard), links)
   claim shards.sum(shard => shard.sum(link => due(link, end, standings)))
     == links.sum(link => due(link, end, standings))
+  claim shards.sum(shard => shard.count(link => link.touches(end)))
+    == links.count(link => link.touches(end))
 
   subtotals_add_up(shards, end, standings)
 }
@@ -92,6 +125,8 @@ pub proof fn division_is_harmless(
 proof fn subtotals_add_up(shards: [List<Link>], end: Endpoint, standings: Standings) {
   claim shards.sum(shard => shard.sum(link => due(link, end, standings)))
     == shards.flat_map(shard => shard).sum(link => due(link, end, standings))
+  claim shards.sum(shard => shard.count(link => link.touches(end)))
+    == shards.flat_map(shard => shard).count(link => link.touches(end))
 
   if shards.size > 0 { subtotals_add_up(shards[..shards.size - 1], end, standings) }
 }
