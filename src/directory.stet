@@ -10,10 +10,29 @@ pub data Roster { master: WorkerId, holders: List<WorkerId>, links: Int, fit: In
 data Holder { worker: WorkerId, holding: Holding }
 
 pub type Directory { holders: Map<Endpoint, List<Holder>> = Map(), changed: Set<Endpoint> = Set() }
+  // A holder is listed once, and only while it has a link.
+  claim every _, holders in @holders {
+    holders.all_distinct(holder => holder.worker)
+      and every holder in holders { holder.holding.links > 0 }
+  }
+
+spec fn Directory.listed(self, endpoint: Endpoint) -> [Holder] { @holders.get(endpoint) else [] }
 
 pub fn Directory.new() -> Directory { Directory {} }
 
 pub fn Directory.record(edit self, endpoint: Endpoint, worker: WorkerId, holding: Holding) {
+  // The news replaces what was on record for that worker and endpoint, and nothing else.
+  claim @listed(endpoint)
+    == (old self).listed(endpoint).filter(holder => holder.worker != worker)
+      + if holding.links > 0 { [Holder { worker, holding }] } else { [] }
+  claim every other: Endpoint {
+    other == endpoint or @listed(other) == (old self).listed(other)
+  }
+
+  claim every other: Endpoint {
+    @changed.has(other) == (other == endpoint or (old @changed).has(other))
+  }
+
   edit holders = @holders.get_or_insert(endpoint, [])
   holders.retain(holder => holder.worker != worker)
   if holding.links > 0 { holders.push(Holder { worker, holding }) }
@@ -21,24 +40,55 @@ pub fn Directory.record(edit self, endpoint: Endpoint, worker: WorkerId, holding
 }
 
 // Returns none if nobody holds the endpoint.
-pub fn Directory.roster(self, endpoint: Endpoint) -> Roster? { appoint(try @holders.get(endpoint)) }
+pub fn Directory.roster(self, endpoint: Endpoint) -> Roster? {
+  claim (result is none) == @listed(endpoint).is_empty()
+  claim if result is some(roster) { is_roster_of(roster, @listed(endpoint)) }
+
+  // The master has one of the endpoint's links, and nobody is sent its score twice.
+  claim if result is some(roster) {
+    roster.holders.all_distinct(worker => worker) and any holder in @listed(endpoint) {
+      holder.worker == roster.master and holder.holding.links > 0
+    }
+  }
+
+  appoint(try @holders.get(endpoint))
+}
 
 // Returns the rosters that have changed since the last call.
 pub fn Directory.take_changes(edit self) -> List<(Endpoint, Roster)> {
+  claim every change in result {
+    (old @changed).has(change.0) and is_roster_of(change.1, @listed(change.0))
+  }
+
+  claim every endpoint in old @changed {
+    @listed(endpoint).is_empty() or any change in result { change.0 == endpoint }
+  }
+
+  claim @changed.is_empty() and identical(@holders, old @holders)
+
   changes = @changed.filter_map(endpoint => (endpoint, try @roster(endpoint)))
   @changed.clear()
   changes
 }
 
-// The master is the holder with the most links. A tie goes to the lowest number.
+// The holders and totals are those on record, and the master is the holder with the most links. A
+// tie goes to the lowest number.
+spec fn is_roster_of(roster: Roster, holders: [Holder]) -> Bool {
+  roster.holders == holders.map(holder => holder.worker)
+    and roster.links == holders.sum(holder => holder.holding.links)
+    and roster.fit == holders.sum(holder => holder.holding.fit)
+    and roster.holders.has(roster.master)
+    and any chosen in holders {
+      chosen.worker == roster.master and every other in holders {
+        other.holding.links < chosen.holding.links
+          or (other.holding.links == chosen.holding.links and other.worker >= chosen.worker)
+      }
+    }
+}
+
 fn appoint(holders: [Holder]) -> Roster? {
   claim (result is none) == holders.is_empty()
-  claim if result is some(roster) {
-    roster.holders.has(roster.master) and any chosen in holders {
-      chosen.worker == roster.master
-        and every other in holders { other.holding.links <= chosen.holding.links }
-    }
-  }
+  claim if result is some(roster) { is_roster_of(roster, holders) }
 
   master = try holders.max_by(holder => (holder.holding.links, -holder.worker))
   Roster {

@@ -16,6 +16,19 @@ data Spread { holders: Set<WorkerId> = Set(), links: Int = 0 }
 pub type Placer { limit: Int, loads: List<Load>, spreads: Map<Endpoint, Spread> }
 
 pub fn Placer.new(limit: Int, take loads: List<Load>, rosters: [(Endpoint, Roster)]) -> Placer {
+  // It knows just what it was told, given one roster for each endpoint.
+  claim result.limit == limit and result.loads == old loads
+  claim every end, _ in result.spreads {
+    any told in rosters { told.0 == end }
+  }
+
+  claim if rosters.all_distinct(told => told.0) {
+    every told in rosters {
+      result.links_of(told.0) == told.1.links
+        and every worker: WorkerId { result.holds(worker, told.0) == told.1.holders.has(worker) }
+    }
+  }
+
   var spreads = Map<Endpoint, Spread>()
   for (endpoint, roster) in rosters {
     spreads[endpoint] = Spread { holders: Set.of(roster.holders), links: roster.links }
@@ -27,6 +40,8 @@ pub fn Placer.new(limit: Int, take loads: List<Load>, rosters: [(Endpoint, Roste
 spec fn Placer.holds(self, worker: WorkerId, endpoint: Endpoint) -> Bool {
   @spreads.get(endpoint) is some(spread) and spread.holders.has(worker)
 }
+
+spec fn Placer.links_of(self, endpoint: Endpoint) -> Int { @spreads.get(endpoint)?.links else 0 }
 
 spec fn Placer.holds_both(self, worker: WorkerId, link: Link) -> Bool {
   @holds(worker, :seeker(link.seeker)) and @holds(worker, :vacancy(link.vacancy))
@@ -43,6 +58,26 @@ pub fn Placer.place(edit self, link: Link) -> WorkerId {
 
   // The next link sees this one.
   claim @holds_both(result, link)
+
+  // It's counted in the chosen worker's load, and no other load changes.
+  claim @limit == old @limit
+  claim any at, load in old @loads {
+    load.worker == result
+      and load.links < @limit
+      and @loads == (old @loads).with_item_at(at, Load { ..load, links: load.links + 1 })
+  }
+
+  // It's counted at its two endpoints, and nothing else is learned or forgotten.
+  claim every end: Endpoint {
+    @links_of(end) == (old self).links_of(end) + Int(link.touches(end))
+  }
+
+  claim every end: Endpoint {
+    every worker: WorkerId {
+      @holds(worker, end)
+        == ((old self).holds(worker, end) or (worker == result and link.touches(end)))
+    }
+  }
 
   [seeker, vacancy] = link.ends()
   unheld = Spread {}
