@@ -1,14 +1,34 @@
 // Delivers each batch exactly once over a network that loses, repeats and reorders packets. A batch
 // is sent again until it's acknowledged, and is filed by its step and sender, so a repeat changes
 // nothing.
-import ./protocol { Address, Batch, Entry, Packet }
+import ./graph { Link }
+import ./protocol { Address, Batch, Entry, Packet, copies_in }
 
 // What a node has to send in one step.
 pub type Mail { entries: Map<Address, List<Entry>> = Map() }
 
+pub spec fn Mail.to(self, address: Address) -> [Entry] { @entries.get(address) else [] }
+
+// How many times a link is in this mail, whoever it's for.
+pub spec fn Mail.copies(self, link: Link) -> Int {
+  @entries.values().sum(entries => copies_in(entries, link))
+}
+
+pub spec fn Mail.has_same_links(self, other: Mail) -> Bool {
+  every link: Link { @copies(link) == other.copies(link) }
+}
+
 pub fn Mail.new() -> Mail { Mail {} }
 
 pub fn Mail.post(edit self, to: Address, take entry: Entry) {
+  claim every other: Address {
+    @to(other) == (old self).to(other) + if other == to { [old entry] } else { [] }
+  }
+
+  claim every link: Link {
+    @copies(link) == (old self).copies(link) + copies_in([old entry], link)
+  }
+
   @entries.get_or_insert(to, []).push(entry)
 }
 
@@ -53,9 +73,32 @@ pub fn Mailbox.open(edit self, step: Int) -> List<Letter> {
   letters.filter(letter => letter.step == step - 1).sorted_by(letter => letter.from)
 }
 
+spec fn Mailbox.has_sent(self, to: Address, entries: [Entry]) -> Bool {
+  waiting = if to == @address { @inbox.get((@step, to)) } else { @unacknowledged.get(to) }
+  waiting is some(batch) and batch.value == entries
+}
+
 // Mail that a node addresses to itself never reaches the network.
 pub fn Mailbox.send(edit self, take mail: Mail) {
-  for (to, entries) in (take mail.entries).into_list() {
+  // All that's addressed to a node becomes one batch, which waits until it's read or acknowledged.
+  claim every to, entries in (old mail).entries { @has_sent(to, entries) }
+
+  // Nothing else is sent or filed.
+  claim every to: Address {
+    (to != @address and (old mail).entries.has(to))
+      or @unacknowledged.get(to) == (old @unacknowledged).get(to)
+  }
+
+  claim every key: (Int, Address) {
+    (key == (@step, @address) and (old mail).entries.has(@address))
+      or @inbox.get(key) == (old @inbox).get(key)
+  }
+
+  for at, (to, entries) in (take mail.entries).into_list() {
+    invariant every sent in (old mail).entries.entry_list()[..at] {
+      @has_sent(sent.key, sent.value)
+    }
+
     batch = Frozen.of(entries)
     if to == @address { @inbox[(@step, to)] = batch } else { @unacknowledged[to] = batch }
   }
@@ -63,6 +106,11 @@ pub fn Mailbox.send(edit self, take mail: Mail) {
 
 // The batches to send, or to send again.
 pub fn Mailbox.outgoing(self) -> List<Packet> {
+  claim result.size == @unacknowledged.size
+  claim every to, batch in @unacknowledged {
+    result.has(Packet { from: @address, to, step: @step, body: :batch(batch) })
+  }
+
   @unacknowledged.map((to, batch) => Packet {
     from: @address,
     to,

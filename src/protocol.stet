@@ -50,6 +50,11 @@ pub type Entry =
   | verdict(Endpoint, Verdict)
   | receipt(Link)
 
+// How many times a link is among these entries, to be placed or to be kept.
+pub spec fn copies_in(entries: [Entry], link: Link) -> Int {
+  entries.count(entry => entry is :arrival(parcel) | :link(parcel) and parcel.link == link)
+}
+
 pub type Batch = Frozen<List<Entry>>
 
 pub type Body = go(Task) | busy | done | batch(Batch) | ack

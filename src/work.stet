@@ -6,7 +6,7 @@ import ./graph { Endpoint, Link }
 import ./mailbox { Letter, Mail }
 import ./placement { Load, Placer }
 import ./plan { Plan, WorkerId }
-import ./protocol { Address, Task, Verdict, board_address }
+import ./protocol { Address, Task, Verdict, board_address, copies_in }
 import ./scoring { Partials, Standing, Standings }
 import ./shard { Parcel, Shard }
 import ./shedding { Pass }
@@ -31,14 +31,28 @@ type Input {
   partials: Partials = Map(),
 }
 
+// How many times this worker has a link, whether to keep or to place.
+spec fn Work.copies(self, link: Link) -> Int {
+  Int(@shard.links.has(link)) + @wave.count(parcel => parcel.link == link)
+}
+
+spec fn copies_received(letters: [Letter], link: Link) -> Int {
+  letters.sum(letter => copies_in(letter.batch.value, link))
+}
+
 pub fn Work.new(id: WorkerId, plan: Plan) -> Work { Work { id, plan } }
 
 pub fn Work.perform(edit self, task: Task, letters: [Letter]) -> Mail {
+  // No step loses or copies a link. One that was here or came by mail is here or in the new mail.
+  claim every link: Link {
+    @copies(link) + result.copies(link) == (old self).copies(link) + copies_received(letters, link)
+  }
+
   input = @read(letters)
   var mail = Mail()
   match task {
     :begin(plan) => @begin(plan, edit mail)
-    :share_loads => for member in @plan.members { mail.post(member, :load(@shard.links.size)) }
+    :share_loads => @share_loads(edit mail)
     :balance => @balance(input, edit mail)
     :offer_room(pass) => @offer_room(pass, edit mail)
     :shed => @give(shedding.moves(@shard.links.keys(), @rosters, input.offers), edit mail)
@@ -57,9 +71,24 @@ pub fn Work.perform(edit self, task: Task, letters: [Letter]) -> Mail {
 }
 
 fn Work.read(edit self, letters: [Letter]) -> Input {
+  claim every link: Link {
+    @copies(link) == (old self).copies(link) + copies_received(letters, link)
+  }
+
   var input = Input {}
-  for letter in letters {
-    for entry in letter.batch.value {
+  for letters_read, letter in letters {
+    invariant every link: Link {
+      @copies(link) == (old self).copies(link) + copies_received(letters[..letters_read], link)
+    }
+
+    for entries_read, entry in letter.batch.value {
+      invariant every link: Link {
+        @copies(link)
+          == (old self).copies(link)
+            + copies_received(letters[..letters_read], link)
+            + copies_in(letter.batch.value[..entries_read], link)
+      }
+
       match entry {
         :arrival(parcel) => @wave.push(parcel)
         :link(parcel) => {
@@ -93,12 +122,20 @@ fn Work.begin(edit self, plan: Plan, edit mail: Mail) {
   }
 }
 
+fn Work.share_loads(self, edit mail: Mail) {
+  claim mail.has_same_links(old mail)
+
+  for member in @plan.members { mail.post(member, :load(@shard.links.size)) }
+}
+
 fn Work.balance(edit self, input: Input, edit mail: Mail) {
   offers = balance.allot(input.loads, @plan.share, @id)
   @give(balance.moves(@shard.links.keys(), @rosters, offers), edit mail)
 }
 
 fn Work.offer_room(self, pass: Pass, edit mail: Mail) {
+  claim mail.has_same_links(old mail)
+
   for (giver, room) in shedding.split_room(@plan, pass, @id, @shard.links.size) {
     mail.post(giver, :room(room))
   }
@@ -106,6 +143,10 @@ fn Work.offer_room(self, pass: Pass, edit mail: Mail) {
 
 // A link leaves here in one step and is stored in the next, and no step in between scores it.
 fn Work.give(edit self, moves: [Move], edit mail: Mail) {
+  claim every link: Link {
+    @copies(link) + mail.copies(link) == (old self).copies(link) + (old mail).copies(link)
+  }
+
   for move in moves {
     mail.post(move.to, :link(@shard.remove(move.link)))
     @gained.swap_remove(move.link)
@@ -113,6 +154,8 @@ fn Work.give(edit self, moves: [Move], edit mail: Mail) {
 }
 
 fn Work.look_up(self, edit mail: Mail) {
+  claim mail.has_same_links(old mail)
+
   var asked = Set<Endpoint>()
   for parcel in @wave {
     for end in parcel.link.ends() {
@@ -122,6 +165,8 @@ fn Work.look_up(self, edit mail: Mail) {
 }
 
 fn Work.answer(self, placer: WorkerId, input: Input, edit mail: Mail) {
+  claim mail.has_same_links(old mail)
+
   mail.post(placer, :load(@shard.links.size))
   for (asker, endpoint) in input.lookups {
     if @directory.roster(endpoint) is some(roster) { mail.post(asker, :found(endpoint, roster)) }
@@ -129,12 +174,25 @@ fn Work.answer(self, placer: WorkerId, input: Input, edit mail: Mail) {
 }
 
 fn Work.place(edit self, input: Input, edit mail: Mail) {
+  claim every link: Link {
+    @copies(link) + mail.copies(link) == (old self).copies(link) + (old mail).copies(link)
+  }
+
   var placer = Placer(@plan.limit, input.loads, input.found)
-  for parcel in @wave { mail.post(placer.place(parcel.link), :link(parcel)) }
+  for at, parcel in @wave {
+    invariant every link: Link {
+      mail.copies(link) == (old mail).copies(link) + @wave[..at].count(sent => sent.link == link)
+    }
+
+    mail.post(placer.place(parcel.link), :link(parcel))
+  }
+
   @wave.clear()
 }
 
 fn Work.announce(edit self, edit mail: Mail) {
+  claim mail.has_same_links(old mail)
+
   for (endpoint, holding) in @shard.take_changes() {
     if holding.links == 0 { @rosters.swap_remove(endpoint) }
     mail.post(@plan.home(endpoint), :holding(endpoint, holding))
@@ -142,12 +200,16 @@ fn Work.announce(edit self, edit mail: Mail) {
 }
 
 fn Work.appoint(edit self, edit mail: Mail) {
+  claim mail.has_same_links(old mail)
+
   for (endpoint, roster) in @directory.take_changes() {
     for holder in roster.holders { mail.post(holder, :roster(endpoint, roster)) }
   }
 }
 
 fn Work.gather(self, edit mail: Mail) {
+  claim mail.has_same_links(old mail)
+
   var standings: Standings = Map()
   for endpoint, replica in @shard.replicas {
     standings[endpoint] = Standing { score: replica.score, fit: @rosters[endpoint].fit }
@@ -159,6 +221,8 @@ fn Work.gather(self, edit mail: Mail) {
 }
 
 fn Work.apply(self, input: Input, edit mail: Mail) {
+  claim mail.has_same_links(old mail)
+
   for endpoint, total in input.partials {
     roster = @rosters[endpoint]
     if roster.master != @id { panic("a partial score went to a mirror") }
@@ -171,6 +235,8 @@ fn Work.apply(self, input: Input, edit mail: Mail) {
 }
 
 fn Work.finish(edit self, edit mail: Mail) {
+  claim mail.has_same_links(old mail)
+
   for link in @gained { mail.post(board_address, :receipt(link)) }
   @gained.clear()
 }
