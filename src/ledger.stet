@@ -3,7 +3,7 @@
 import ./graph { Endpoint, Link, Scores }
 import ./mailbox { Letter }
 import ./plan { WorkerId }
-import ./protocol { Verdict }
+import ./protocol { Entry, Verdict }
 import ./scoring
 import ./shard { Parcel }
 
@@ -14,8 +14,44 @@ pub type Reports { results: Map<Endpoint, Result> = Map(), receipts: Map<Link, W
 
 pub fn Reports.new() -> Reports { Reports {} }
 
+spec fn verdicts_in(entries: [Entry], end: Endpoint) -> Int {
+  entries.count(entry => entry is :verdict(scored, _) and scored == end)
+}
+
 pub fn Reports.read(edit self, letter: Letter) {
-  for entry in letter.batch.value {
+  // Each report is filed once, so a second master or a second owner can't get past here.
+  claim every end: Endpoint {
+    Int(@results.has(end)) == Int((old @results).has(end)) + verdicts_in(letter.batch.value, end)
+  }
+
+  claim every link: Link {
+    Int(@receipts.has(link))
+      == Int((old @receipts).has(link)) + letter.batch.value.count_of(:receipt(link))
+  }
+
+  // It's filed under its sender, and the earlier ones stand.
+  claim every entry in letter.batch.value {
+    match entry {
+      :verdict(end, verdict) => @results.get(end) == Result { master: letter.from, verdict }
+      :receipt(link) => @receipts.get(link) == letter.from
+      else => false
+    }
+  }
+
+  claim every end, earlier in old @results { @results.get(end) == earlier }
+  claim every link, earlier in old @receipts { @receipts.get(link) == earlier }
+
+  for at, entry in letter.batch.value {
+    invariant every end: Endpoint {
+      Int(@results.has(end))
+        == Int((old @results).has(end)) + verdicts_in(letter.batch.value[..at], end)
+    }
+
+    invariant every link: Link {
+      Int(@receipts.has(link))
+        == Int((old @receipts).has(link)) + letter.batch.value[..at].count_of(:receipt(link))
+    }
+
     match entry {
       :verdict(endpoint, verdict) => {
         if @results.has(endpoint) { panic("an endpoint has two masters") }
@@ -46,7 +82,12 @@ pub type Ledger {
 pub fn Ledger.new() -> Ledger { Ledger {} }
 
 // The caller makes sure that a seeker and a vacancy are only linked once.
-pub fn Ledger.add(edit self, link: Link) { @arrivals.push(link) }
+pub fn Ledger.add(edit self, link: Link) {
+  claim identical(self, Ledger { ..old self, arrivals: @arrivals })
+    and @arrivals == old @arrivals + [link]
+
+  @arrivals.push(link)
+}
 
 pub fn Ledger.link_count(self) -> Size { @owners.size + @arrivals.size }
 
@@ -54,11 +95,35 @@ pub fn Ledger.scores(self) -> Scores {
   Map.of_pairs(@results.map((endpoint, result) => (endpoint, result.verdict.score)))
 }
 
+// How many times a link is waiting for a worker, because it's new or its worker is gone.
+pub spec fn Ledger.waiting(self, members: [WorkerId], link: Link) -> Int {
+  @arrivals.count_of(link) + Int(@owners.get(link) is some(owner) and not members.has(owner))
+}
+
 // The links that need a worker: those whose worker is gone, and then the new ones.
 pub fn Ledger.unplaced(self, members: [WorkerId]) -> List<Parcel> {
+  // Each is handed out once, and a link that a member holds isn't handed out at all.
+  claim every link: Link {
+    result.count(parcel => parcel.link == link) == @waiting(members, link)
+  }
+
+  // It carries the scores that were last published.
+  claim every parcel in result {
+    parcel.seeker_score == @published(:seeker(parcel.link.seeker))
+      and parcel.vacancy_score == @published(:vacancy(parcel.link.vacancy))
+  }
+
   present = Set.of(members)
   orphans = @owners.filter_map((link, owner) => if present.has(owner) { none } else { link })
+  prove every link: Link {
+    orphans.count_of(link) == Int(@owners.get(link) is some(owner) and not members.has(owner))
+  }
+
   (orphans + @arrivals).map(link => @parcel(link))
+}
+
+spec fn Ledger.published(self, end: Endpoint) -> Int {
+  if @results.get(end) is some(last) { last.verdict.score } else { scoring.starting_score }
 }
 
 fn Ledger.parcel(self, link: Link) -> Parcel {
@@ -71,8 +136,23 @@ fn Ledger.score(self, endpoint: Endpoint) -> Int {
 }
 
 pub fn Ledger.commit(edit self, take reports: Reports, members: [WorkerId]) -> Changes {
+  // A link is on record with the worker that gained it, or else with the one that had it.
+  claim every link: Link {
+    @owners.get(link) == ((old reports).receipts.get(link) else (old @owners).get(link))
+  }
+
+  claim @arrivals.is_empty() and identical(@results, (old reports).results)
+
+  // These hold because they're checked below. No link is forgotten, invented or left on a worker
+  // that's gone, and the masters counted each at both ends.
+  claim every link in old @arrivals { @owners.has(link) }
+  claim @owners.size == old @owners.size + old @arrivals.size
+  claim every _, owner in @owners { members.has(owner) }
+  claim @results.values().sum(scored => scored.verdict.links) == 2 * @owners.size
+
+  links = @link_count()
   counted = reports.results.values().sum(result => result.verdict.links)
-  if counted != 2 * @link_count() { panic("the links weren't each counted once at both ends") }
+  if counted != 2 * links { panic("the links weren't each counted once at both ends") }
 
   present = Set.of(members)
   var changes = Changes {}
@@ -84,6 +164,9 @@ pub fn Ledger.commit(edit self, take reports: Reports, members: [WorkerId]) -> C
     }
   }
 
+  if not @arrivals.all(link => @owners.has(link)) { panic("a new link has no worker") }
+  if @owners.size != links { panic("a worker has a link that never arrived") }
+  if not @owners.all((_, owner) => present.has(owner)) { panic("a link wasn't recovered") }
   @arrivals.clear()
   @results = take reports.results
   changes
