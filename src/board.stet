@@ -6,6 +6,7 @@ import ./mailbox { Mail, Mailbox }
 import ./network
 import ./plan { Plan, WorkerId }
 import ./protocol { Packet, Task, board_address }
+import ./shard { Parcel }
 import ./shedding { Pass }
 
 // Long enough for a `go`, a batch, its acknowledgment and a `done`.
@@ -112,41 +113,94 @@ pub fn Board.time_out(edit self, now: Int) -> List<Packet> {
 fn Board.start_attempt(edit self, now: Int) -> List<Packet> {
   if @members.is_empty() { fail NoWorkers { round: @round } }
   plan = Plan(@round, @members, @ledger.link_count(), @policy.slack)
-  @attempt = Attempt { plan, orders: @agenda(plan) }
+  @attempt = Attempt { plan, orders: Deque.of(@agenda(plan)) }
   @start_step(now)
 }
 
 // The steps of one round. Links move before new ones are placed, so a new link is first scored
 // where it was put.
-fn Board.agenda(self, plan: Plan) -> Deque<Order> {
-  var orders = Deque<Order>()
-  add_steps(edit orders, [:begin(plan)])
-  if @has_newcomers { add_steps(edit orders, [:share_loads, :balance, :announce]) }
+fn Board.agenda(self, plan: Plan) -> List<Order> {
+  // Each link that needs a worker is handed out once, and no other is.
+  claim every link: Link { handed_out(result, link) == @ledger.waiting(@members, link) }
+
+  // Both passes of shedding are made whenever there are links, whatever else happens in the round.
+  claim count_steps(result, :shed)
+    == if @policy.sheds_mirrors and @ledger.owners.size > 0 { 2 } else { 0 }
+  claim count_steps(result, :balance) == Int(@has_newcomers)
+  claim count_steps(result, :gather) == 1 and count_steps(result, :apply) == 1
+
+  var orders = steps([:begin(plan)])
+  if @has_newcomers { orders += steps([:share_loads, :balance, :announce]) }
 
   if @policy.sheds_mirrors and not @ledger.owners.is_empty() {
-    for pass in Pass.all {
-      add_steps(edit orders, [:appoint, :offer_room(pass), :shed, :announce])
-    }
+    orders += shedding_steps(:first) + shedding_steps(:second)
   }
 
-  // The workers take turns to place, and none is handed more links than it could hold.
-  unplaced = @ledger.unplaced(@members)
-  var turn = plan.round - 1
+  orders += placing_steps(plan, @ledger.unplaced(@members))
+  orders + steps([:appoint, :gather, :apply, :finish])
+}
+
+spec fn handed_out(orders: [Order], link: Link) -> Int {
+  orders.sum(order => order.mail.copies(link))
+}
+
+spec fn count_steps(orders: [Order], task: Task) -> Int {
+  orders.count(order => order.task == task)
+}
+
+fn steps(tasks: [Task]) -> List<Order> {
+  claim every link: Link { handed_out(result, link) == 0 }
+  claim every task: Task { count_steps(result, task) == tasks.count_of(task) }
+
+  tasks.map(task => Order { task })
+}
+
+fn shedding_steps(pass: Pass) -> List<Order> {
+  steps([:appoint, :offer_room(pass), :shed, :announce])
+}
+
+// The workers take turns to place, and none is handed more links than it could hold.
+fn placing_steps(plan: Plan, unplaced: [Parcel]) -> List<Order> {
+  claim every link: Link {
+    handed_out(result, link) == unplaced.count(parcel => parcel.link == link)
+  }
+
+  claim every order in result {
+    order.task is :receive | :look_up | :answer(_) | :place | :announce
+  }
+
+  var orders = List<Order>(), turn = plan.round - 1
   for wave in unplaced.chunks(max(plan.limit, 1)) {
+    invariant every link: Link {
+      handed_out(orders, link)
+          + _rest.remaining().flat_map(later => later).count(parcel => parcel.link == link)
+        == unplaced.count(parcel => parcel.link == link)
+    }
+
     placer = plan.members[turn % plan.members.size]
     turn += 1
-    var mail = Mail()
-    for parcel in wave { mail.post(placer, :arrival(parcel)) }
-    orders.push_back(Order { task: :receive, mail })
-    add_steps(edit orders, [:look_up, :answer(placer), :place, :announce])
+    orders.push(Order { task: :receive, mail: mail_wave(placer, wave) })
+    orders += steps([:look_up, :answer(placer), :place, :announce])
   }
 
-  add_steps(edit orders, [:appoint, :gather, :apply, :finish])
   orders
 }
 
-fn add_steps(edit orders: Deque<Order>, tasks: [Task]) {
-  for task in tasks { orders.push_back(Order { task }) }
+fn mail_wave(placer: WorkerId, wave: [Parcel]) -> Mail {
+  claim every link: Link {
+    result.copies(link) == wave.count(parcel => parcel.link == link)
+  }
+
+  var mail = Mail()
+  for at, parcel in wave {
+    invariant every link: Link {
+      mail.copies(link) == wave[..at].count(sent => sent.link == link)
+    }
+
+    mail.post(placer, :arrival(parcel))
+  }
+
+  mail
 }
 
 // Finishes the round if it has no steps left.
