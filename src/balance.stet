@@ -37,7 +37,7 @@ spec fn passed(transfers: [Transfer], giver: WorkerId, taker: WorkerId) -> Int {
   })
 }
 
-pub spec fn excess_on(loads: [Load], share: Int, worker: WorkerId) -> Int {
+spec fn excess_on(loads: [Load], share: Int, worker: WorkerId) -> Int {
   loads.sum(load => if load.worker == worker { max(load.links - share, 0) } else { 0 })
 }
 

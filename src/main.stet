@@ -53,6 +53,9 @@ fn run(commands: [Command], options: Options) {
 }
 
 fn run_round(edit cluster: Cluster, edit reference: SingleMachine, options: Options) {
+  // This is checked below, since the report says so.
+  claim if succeeds { cluster.board.ledger.scores() == reference.scores }
+
   round = cluster.run_round()
   reference.run_round()
   ledger = cluster.board.ledger

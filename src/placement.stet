@@ -42,6 +42,8 @@ pub fn Placer.new(limit: Int, take loads: List<Load>, rosters: [(Endpoint, Roste
   Placer { limit, loads, spreads }
 }
 
+pub spec fn Placer.room(self, worker: WorkerId) -> Int { room_on(@loads, @limit, worker) }
+
 spec fn Placer.holds(self, worker: WorkerId, endpoint: Endpoint) -> Bool {
   @spreads.get(endpoint) is some(spread) and spread.holders.has(worker)
 }
@@ -70,6 +72,10 @@ pub fn Placer.place(edit self, link: Link) -> WorkerId {
     load.worker == result
       and load.links < @limit
       and @loads == (old @loads).with_item_at(at, Load { ..load, links: load.links + 1 })
+  }
+
+  claim every worker: WorkerId {
+    @room(worker) == (old self).room(worker) - Int(worker == result)
   }
 
   // It's counted at its two endpoints, and nothing else is learned or forgotten.

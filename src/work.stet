@@ -1,10 +1,10 @@
 // What a worker knows, and what it does in each step of a round. It sees only its own state and its
 // mail.
-import ./balance { Move, Offer }
+import ./balance { Move, Offer, offered_by, sent_to }
 import ./directory { Directory, Roster }
 import ./graph { Endpoint, Link }
 import ./mailbox { Letter, Mail }
-import ./placement { Load, Placer }
+import ./placement { Load, Placer, room_on }
 import ./plan { Plan, WorkerId }
 import ./protocol { Address, Task, Verdict, board_address, copies_in }
 import ./scoring { Partials, Standing, Standings }
@@ -48,6 +48,9 @@ pub fn Work.perform(edit self, task: Task, letters: [Letter]) -> Mail {
     @copies(link) + result.copies(link) == (old self).copies(link) + copies_received(letters, link)
   }
 
+  // A worker only scores within its limit. That's checked as it does.
+  claim if task is :gather { @shard.links.size <= @plan.limit }
+
   input = @read(letters)
   var mail = Mail()
   match task {
@@ -55,7 +58,7 @@ pub fn Work.perform(edit self, task: Task, letters: [Letter]) -> Mail {
     :share_loads => @share_loads(edit mail)
     :balance => @balance(input, edit mail)
     :offer_room(pass) => @offer_room(pass, edit mail)
-    :shed => @give(shedding.moves(@shard.links.keys(), @rosters, input.offers), edit mail)
+    :shed => @shed(input, edit mail)
     :receive => {}
     :look_up => @look_up(edit mail)
     :answer(placer) => @answer(placer, input, edit mail)
@@ -129,6 +132,12 @@ fn Work.share_loads(self, edit mail: Mail) {
 }
 
 fn Work.balance(edit self, input: Input, edit mail: Mail) {
+  // It sends exactly its allotment.
+  claim every to: Address {
+    mail.to(to).size
+      == (old mail).to(to).size + offered_by(balance.allot(input.loads, @plan.share, @id), to)
+  }
+
   offers = balance.allot(input.loads, @plan.share, @id)
   @give(balance.moves(@shard.links.keys(), @rosters, offers), edit mail)
 }
@@ -141,13 +150,39 @@ fn Work.offer_room(self, pass: Pass, edit mail: Mail) {
   }
 }
 
+fn Work.shed(edit self, input: Input, edit mail: Mail) {
+  // No taker is sent more than it offered room for.
+  claim every to: Address {
+    mail.to(to).size <= (old mail).to(to).size + offered_by(input.offers, to)
+  }
+
+  @give(shedding.moves(@shard.links.keys(), @rosters, input.offers), edit mail)
+}
+
 // A link leaves here in one step and is stored in the next, and no step in between scores it.
 fn Work.give(edit self, moves: [Move], edit mail: Mail) {
   claim every link: Link {
     @copies(link) + mail.copies(link) == (old self).copies(link) + (old mail).copies(link)
   }
 
-  for move in moves {
+  // Just these links leave, each for the worker that its move names.
+  claim every link: Link {
+    @shard.links.has(link)
+      == ((old @shard).links.has(link) and every move in moves { move.link != link })
+  }
+
+  claim every move in moves { copies_in(mail.to(move.to), move.link) > 0 }
+  claim every to: Address {
+    mail.to(to).size == (old mail).to(to).size + sent_to(moves, to)
+  }
+
+  for at, move in moves {
+    invariant every to: Address {
+      mail.to(to).size == (old mail).to(to).size + sent_to(moves[..at], to)
+    }
+
+    invariant every made in moves[..at] { copies_in(mail.to(made.to), made.link) > 0 }
+
     mail.post(move.to, :link(@shard.remove(move.link)))
     @gained.swap_remove(move.link)
   }
@@ -178,10 +213,21 @@ fn Work.place(edit self, input: Input, edit mail: Mail) {
     @copies(link) + mail.copies(link) == (old self).copies(link) + (old mail).copies(link)
   }
 
+  // The whole wave is sent, and no worker gets more of it than its load leaves room for.
+  claim @wave.is_empty()
+  claim every to: Address {
+    mail.to(to).size <= (old mail).to(to).size + room_on(input.loads, @plan.limit, to)
+  }
+
   var placer = Placer(@plan.limit, input.loads, input.found)
   for at, parcel in @wave {
     invariant every link: Link {
       mail.copies(link) == (old mail).copies(link) + @wave[..at].count(sent => sent.link == link)
+    }
+
+    invariant every to: Address {
+      mail.to(to).size + placer.room(to)
+        == (old mail).to(to).size + room_on(input.loads, @plan.limit, to)
     }
 
     mail.post(placer.place(parcel.link), :link(parcel))
@@ -209,7 +255,9 @@ fn Work.appoint(edit self, edit mail: Mail) {
 
 fn Work.gather(self, edit mail: Mail) {
   claim mail.has_same_links(old mail)
+  claim @shard.links.size <= @plan.limit
 
+  if @shard.links.size > @plan.limit { panic("a worker has more links than it has room for") }
   var standings: Standings = Map()
   for endpoint, replica in @shard.replicas {
     standings[endpoint] = Standing { score: replica.score, fit: @rosters[endpoint].fit }
@@ -222,6 +270,11 @@ fn Work.gather(self, edit mail: Mail) {
 
 fn Work.apply(self, input: Input, edit mail: Mail) {
   claim mail.has_same_links(old mail)
+
+  // This is checked for each endpoint: only its master scores it, from all of its links.
+  claim every end, total in input.partials {
+    @rosters.get(end) is some(roster) and roster.master == @id and total.links == roster.links
+  }
 
   for endpoint, total in input.partials {
     roster = @rosters[endpoint]
