@@ -130,7 +130,9 @@ fn Trial.round(edit self) -> ignorable Round {
   @scores = single_machine.score_round(@links, @scores)
   expect @cluster.board.ledger.scores() == @scores
   @expect_preferred_workers(placed_before, round.outcome.plan.limit)
-  if members_before == round.outcome.plan.members and placed_before == @links.size {
+  has_same_workers =
+    members_before == round.outcome.plan.members and round.outcome.dropped.is_empty()
+  if has_same_workers and placed_before == @links.size {
     // Only shedding has happened, so if any link has moved, there are fewer mirrors.
     expect @mirrors_reported() <= mirrors_before - min(round.outcome.changes.moved, 1)
   }
@@ -368,6 +370,19 @@ test "workers that join are given their share of the links" {
   loads = outcome.plan.members.map(id => run.work(id).shard.links.size)
   expect loads.all(load => outcome.plan.share - 4 < load <= outcome.plan.share)
   expect outcome.changes == ledger.Changes { moved: loads[2] + loads[3] }
+}
+
+test "the loads are evened out even if the newcomer is dropped at once" {
+  var run = trial(2, slack: 100)
+  for seeker in 0..2 { run.add(Link { seeker, vacancy: 1, fit: 1 }) }
+  run.cluster.schedule(Outage { worker: 3, mishap: :stall })
+  run.round()
+  run.cluster.join()
+  outcome = run.round().outcome
+
+  // Evening out splits the two links, and shedding then brings them together on the other worker.
+  expect outcome.plan.members == [1, 2] and outcome.changes.moved == 2
+  expect run.witness.savings.sum() == 1 and run.mirrors() == 0
 }
 
 test "a newcomer can take over from the only other worker" {
