@@ -150,6 +150,7 @@ fn Trial.expect_each_link_on_one_worker(self, limit: Int) {
   for id in @cluster.board.members {
     expect @work(id).shard.links.size <= limit
     for link in @work(id).shard.links { expect owners.put(link, id) is none }
+    expect Set.of(@work(id).rosters.keys()) == Set.of(@work(id).shard.replicas.keys())
   }
 
   expect Set.of(owners.keys()) == Set.of(@links)
@@ -287,13 +288,14 @@ test "a stalled worker wakes up and sends stale mail, which changes nothing" {
   before.round()
   before.generate(10, 4)
   var undisturbed = copy before, entries = List<Entry>()
-  for after in 0..undisturbed.round().ticks by 3 {
+  for after in 0..undisturbed.round().ticks {
     var stalled = copy before, stale = List<Packet>()
-    stalled.cluster.schedule(Outage { worker: 2, mishap: :stall, after })
+    worker = 1 + after % 3
+    stalled.cluster.schedule(Outage { worker, mishap: :stall, after })
 
     // This one is cut off at the same tick, but never wakes up.
     var crashed = copy stalled
-    crashed.cluster.schedule(Outage { worker: 2, mishap: :crash, after })
+    crashed.cluster.schedule(Outage { worker, mishap: :crash, after })
 
     // That's long enough to notice the silence, and for the slowest packet to arrive.
     for _ in 0..4 {
@@ -339,6 +341,49 @@ test "packets to and from a stalled worker are held until it's dropped, and then
   }
 
   expect late.sorted_by(packet => packet.from) == held
+}
+
+test "a crashed worker is never heard from again" {
+  var run = trial(3)
+  run.generate(10, 4)
+  run.cluster.schedule(Outage { worker: 2, mishap: :crash, after: 30 })
+  for _ in 0..4 {
+    run.round()
+    expect run.witness.stale.is_empty()
+  }
+
+  expect run.cluster.board.members == [1, 3]
+}
+
+test "workers that fall silent together are both dropped, and their numbers aren't reused" {
+  var run = trial(4)
+  run.generate(20, 6)
+  run.round()
+  run.cluster.schedule(Outage { worker: 3, mishap: :crash })
+  run.cluster.schedule(Outage { worker: 4, mishap: :stall })
+  expect run.round().outcome.dropped.map(drop => drop.worker) == [3, 4]
+  run.cluster.join()
+  expect run.round().outcome.plan.members == [1, 2, 5]
+}
+
+test "an outage that's due after the next round ends falls in a later one" {
+  var run = trial(3)
+  run.generate(10, 4)
+  run.round()
+  var undisturbed = copy run
+  after = undisturbed.round().ticks + undisturbed.round().ticks + 10
+  run.cluster.schedule(Outage { worker: 2, mishap: :crash, after })
+  expect run.round().outcome.dropped.is_empty() and run.round().outcome.dropped.is_empty()
+  expect run.is_intact()
+  expect run.round().outcome.dropped.map(drop => drop.worker) == [2]
+}
+
+test "a round's traffic includes a try that was abandoned" {
+  var run = trial(3), packets = 0
+  run.generate(10, 4)
+  run.cluster.schedule(Outage { worker: 2, mishap: :crash, after: 100 })
+  round = run.cluster.run_watched_round((_, _) => packets += 1)
+  expect round.outcome.dropped.size == 1 and round.traffic.packets >= packets
 }
 
 test "only a dropped worker's links are recovered" {

@@ -4,6 +4,7 @@ test "every seeker gets distinct links to vacancies that exist" (seed: u32, seek
   made = links(edit rng, 10, seekers, vacancies)
   expect made.all(link => 1 <= link.vacancy <= vacancies and 10 < link.seeker <= 10 + Int(seekers))
   expect Set.of(made.map(link => link.seeker)).size == seekers
+  expect made.group_by(link => link.seeker).all((_, group) => group.size <= 6)
   expect Set.of(made.map(link => (link.seeker, link.vacancy))).size == made.size
 }
 

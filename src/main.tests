@@ -43,6 +43,52 @@ test "--all lists every score" with scenarios {
   })
 }
 
+test "equal scores are listed vacancies first, and then by number" with scenarios {
+  with_tool(() => {
+    input = "link s2 v2 5\nlink s1 v1 5\nround\n"
+    expect listed(run_command("- --all", input).stdout) == ["v1", "v2", "s1", "s2"]
+    expect listed(run_command("-", input).stdout) == ["v1", "v2", "s1"]
+  })
+}
+
+fn listed(output: Str) -> List<Text> {
+  output.lines().filter(line => line.starts_with("    ")).map(line => copy line.trim().cut(' ').0)
+}
+
+test "the seed decides the links and the network, and a run can be repeated" with scenarios {
+  with_tool(() => {
+    crowd = "generate 20 9\nround\n"
+    headline = run_command("- --seed 1", crowd).stdout.cut('\n').0
+    expect not run_command("- --seed 2", crowd).stdout.contains(headline)
+    expect run_command("tiny --loss 20 --seed 2") == run_command("tiny --loss 20 --seed 2")
+    expect run_command("tiny --loss 20 --seed 2") != run_command("tiny --loss 20 --seed 1")
+  })
+}
+
+test "losses and repeats are made as asked, and reported apart" with scenarios {
+  with_tool(() => {
+    lossy = run_command("tiny --loss 30").stdout
+    expect lossy.count(" 0 lost") == 0 and lossy.count(" 0 repeated") == 2
+    echoing = run_command("tiny --repeats 30").stdout
+    expect echoing.count(" 0 lost") == 2 and echoing.count(" 0 repeated") == 0
+  })
+}
+
+test "the limit is 20 percent above an even share, unless that's changed" with scenarios {
+  with_tool(() => {
+    input = List.filled_by(41, id => "link s{id} v1 5\n").join("") + "round\n"
+    expect run_command("-", input).stdout.contains("(limit 13)")
+    expect run_command("- --slack 0", input).stdout.contains("(limit 11)")
+  })
+}
+
+test "a script can fail any of the workers that the run starts with" with scenarios {
+  with_tool(() => {
+    expect run_command("- --workers 6", input: "fail w6\nround\n").stdout.contains("dropped  w6")
+    expect run_command("- --workers 2", input: "fail w3\nround\n").exit_code == 2
+  })
+}
+
 test "a failure is reported in the round that notices it" with scenarios {
   with_tool(() => {
     result = run_command("- --workers 2 --keep-mirrors", input: "{tiny}fail w1 at 25\nround\n")

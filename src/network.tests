@@ -23,6 +23,12 @@ test "losses and repeats happen, and are counted" {
   expect network.take_traffic() == Traffic {}
 }
 
+test "a repeat can arrive long after the original" {
+  var network = Network(Faults { repeats: 100 }, random.new(1))
+  expect 1000 <= deliveries(edit network, max_delay).size < 1100
+  expect network.wait(100) is not none
+}
+
 test "a batch's entries are counted by what they're for" {
   var network = Network(Faults {}, random.new(1))
   batch: protocol.Batch = Frozen.of([:load(1), :lookup(:seeker(1)), :score(:seeker(1), 5)])

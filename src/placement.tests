@@ -28,6 +28,11 @@ test "a new seeker joins a quiet vacancy, but not a popular one" {
   expect placed([1, 0, 7], ([], 0), ([3], 7)) == 2
 }
 
+test "a new vacancy joins a quiet seeker, but not a popular one" {
+  expect placed([1, 0, 7], ([3], 6), ([], 0)) == 3
+  expect placed([1, 0, 7], ([3], 7), ([], 0)) == 2
+}
+
 test "a tie goes to the lightest worker, and then to the lowest number" {
   expect placed([3, 2, 2], ([1, 2, 3], 3), ([1, 2, 3], 3)) == 2
 }
