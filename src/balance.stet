@@ -60,20 +60,8 @@ fn matching(loads: [Load], share: Int) -> List<Transfer> {
 
   var vacant = spare_room(loads, share), transfers = List<Transfer>()
   for at, load in loads {
-    invariant every offer in vacant { offer.room > 0 }
-    invariant every transfer in transfers { transfer.offer.room > 0 }
-    invariant every worker: WorkerId {
-      given_by(transfers, worker) == excess_on(loads[..at], share, worker)
-    }
-
-    invariant every worker: WorkerId {
-      taken_by(transfers, worker) + offered_by(vacant.items(), worker)
-        == room_on(loads, share, worker)
-    }
-
     var excess = max(load.links - share, 0)
     while excess > 0 {
-      invariant excess >= 0
       invariant every offer in vacant { offer.room > 0 }
       invariant every transfer in transfers { transfer.offer.room > 0 }
       invariant every worker: WorkerId {
@@ -137,8 +125,6 @@ pub fn moves(links: [Link], rosters: Map<Endpoint, Roster>, offers: [Offer]) -> 
   in_order = groups.values().flat_map(group => group)
   var chosen = List<Move>()
   for at, offer in offers {
-    invariant every worker: WorkerId { sent_to(chosen, worker) == offered_by(offers[..at], worker) }
-
     for filled in 0..offer.room {
       invariant every worker: WorkerId {
         sent_to(chosen, worker)

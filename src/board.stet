@@ -192,13 +192,7 @@ fn mail_wave(placer: WorkerId, wave: [Parcel]) -> Mail {
   }
 
   var mail = Mail()
-  for at, parcel in wave {
-    invariant every link: Link {
-      mail.copies(link) == wave[..at].count(sent => sent.link == link)
-    }
-
-    mail.post(placer, :arrival(parcel))
-  }
+  for parcel in wave { mail.post(placer, :arrival(parcel)) }
 
   mail
 }

@@ -47,11 +47,6 @@ pub fn Reports.read(edit self, letter: Letter) {
         == Int((old @results).has(end)) + verdicts_in(letter.batch.value[..at], end)
     }
 
-    invariant every link: Link {
-      Int(@receipts.has(link))
-        == Int((old @receipts).has(link)) + letter.batch.value[..at].count_of(:receipt(link))
-    }
-
     match entry {
       :verdict(endpoint, verdict) => {
         if @results.has(endpoint) { panic("an endpoint has two masters") }

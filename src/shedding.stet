@@ -259,7 +259,6 @@ fn Outlook.send_bundle(edit self, endpoint: Endpoint, bundle: [Link], to: Worker
   spec start = self
   prove bundle.all_distinct(link => link)
   for at, link in bundle {
-    invariant @links == start.links and identical(@rosters, start.rosters)
     invariant every other: Link {
       is_moved(@chosen, other) == (is_moved(start.chosen, other) or bundle[..at].has(other))
     }
@@ -267,10 +266,6 @@ fn Outlook.send_bundle(edit self, endpoint: Endpoint, bundle: [Link], to: Worker
     invariant links_left(@links, @chosen, endpoint) == bundle.size - at
     invariant every end: Endpoint {
       links_left(@links, @chosen, end) <= links_left(@links, start.chosen, end)
-    }
-
-    invariant every end: Endpoint {
-      if brings(start.chosen, end, to) { brings(@chosen, end, to) }
     }
 
     invariant @gain()

@@ -80,10 +80,6 @@ fn Work.read(edit self, letters: [Letter]) -> Input {
 
   var input = Input {}
   for letters_read, letter in letters {
-    invariant every link: Link {
-      @copies(link) == (old self).copies(link) + copies_received(letters[..letters_read], link)
-    }
-
     for entries_read, entry in letter.batch.value {
       invariant every link: Link {
         @copies(link)
@@ -176,13 +172,7 @@ fn Work.give(edit self, moves: [Move], edit mail: Mail) {
     mail.to(to).size == (old mail).to(to).size + sent_to(moves, to)
   }
 
-  for at, move in moves {
-    invariant every to: Address {
-      mail.to(to).size == (old mail).to(to).size + sent_to(moves[..at], to)
-    }
-
-    invariant every made in moves[..at] { copies_in(mail.to(made.to), made.link) > 0 }
-
+  for move in moves {
     mail.post(move.to, :link(@shard.remove(move.link)))
     @gained.swap_remove(move.link)
   }

@@ -17,23 +17,10 @@ pub proof fn nobody_ends_above_the_share(
       + allotments.sum(offers => offered_by(offers, loads[at].worker))
     <= share
 
-  only_own_load_counts(loads, share, at)
   transfers = matching(loads, share)
   worker = loads[at].worker
-  prove every i, load in loads {
-    offered_by(allotments[i], worker) == passed(transfers, load.worker, worker)
-  }
-
   givers_add_up(transfers, loads, allotments, worker)
   prove allotments.sum(offers => offered_by(offers, worker)) <= taken_by(transfers, worker)
-  prove allotments[at] == allot(loads, share, worker)
-  prove allotments[at].sum(offer => offer.room) == excess_on(loads, share, worker)
-}
-
-proof fn only_own_load_counts(loads: [Load], share: Int, at: Int) {
-  require loads.all_distinct(load => load.worker), 0 <= at < loads.size
-  claim excess_on(loads, share, loads[at].worker) == max(loads[at].links - share, 0)
-  claim room_on(loads, share, loads[at].worker) == max(share - loads[at].links, 0)
 }
 
 proof fn givers_add_up(

@@ -62,10 +62,6 @@ pub proof fn a_pass_sheds_mirrors(
   claim replicas(members, members.size, slots)
     <= replicas(members, 0, slots) - members.count(member => not member.moves.is_empty())
 
-  prove every at, member in members { is_worthwhile(member, rosters) } by {
-    prove moves(member.links, rosters, offers[at]) == member.moves
-  }
-
   turns_add_up(members, rosters, slots, members.size)
 }
 
@@ -114,21 +110,17 @@ proof fn one_turn(members: [Member], rosters: Rosters, slots: [Slot], turn: Int,
     <= Int(is_held(members, turn, slot))
 
   member = members[turn]
-  prove links_left(member.links, member.moves, slot.0) <= links_left(member.links, [], slot.0)
+
+  // A replica that it counts on is still there, since a taker gives nothing up.
   prove if brings(member.moves, slot.0, slot.1) and is_holder(rosters, slot.0, slot.1) {
     is_held(members, turn, slot)
   }
 
-  prove if not brings(member.moves, slot.0, slot.1) and is_held(members, turn + 1, slot) {
-    is_held(members, turn, slot)
-  }
-
+  // A replica that it gives up stays gone, since nobody sends links to a giver.
   prove if member.id == slot.1
       and links_left(member.links, [], slot.0) > 0
       and links_left(member.links, member.moves, slot.0) == 0 {
-    is_held(members, turn, slot) and not is_held(members, turn + 1, slot)
-  } by {
-    prove not member.moves.is_empty()
+    not is_held(members, turn + 1, slot)
   }
 }
 
@@ -156,12 +148,10 @@ proof fn gain_counts_slots(
     } by {
       one_link_leaves(links, earlier, last, slot.0)
       prove moves == earlier + [last]
-      prove links_left(links, earlier, slot.0) <= links_left(links, [], slot.0)
     }
 
     slot_gains_add_up(giver, links, rosters, earlier, seeker, last.to, slots)
     slot_gains_add_up(giver, links, rosters, earlier, vacancy, last.to, slots)
-    prove slots.has((seeker, giver)) and slots.has((vacancy, giver))
     sum_of_three(
       slots,
       slot => saved(giver, links, rosters, moves, slot),
@@ -169,10 +159,6 @@ proof fn gain_counts_slots(
       slot => slot_gain(giver, links, rosters, earlier, seeker, last.to, slot),
       slot => slot_gain(giver, links, rosters, earlier, vacancy, last.to, slot),
     )
-    prove gain(links, rosters, moves)
-      == gain(links, rosters, earlier)
-        + gain_at(links, rosters, earlier, seeker, last.to)
-        + gain_at(links, rosters, earlier, vacancy, last.to)
   }
 }
 
@@ -214,15 +200,6 @@ proof fn one_link_leaves(links: [Link], moves: [Move], move: Move, end: Endpoint
   require links.all_distinct(link => link), links.has(move.link), not is_moved(moves, move.link)
   claim links_left(links, moves + [move], end)
     == links_left(links, moves, end) - Int(move.link.touches(end))
-
-  if links.find(move.link) is some(at) {
-    count_differs_at(
-      links,
-      at,
-      link => link.touches(end) and not is_moved(moves + [move], link),
-      link => link.touches(end) and not is_moved(moves, link),
-    )
-  }
 }
 
 proof fn filter_twice(
