@@ -124,8 +124,10 @@ fn Board.agenda(self, plan: Plan) -> List<Order> {
   claim every link: Link { handed_out(result, link) == @ledger.waiting(@members, link) }
 
   // Both passes of shedding are made whenever there are links, whatever else happens in the round.
-  claim count_steps(result, :shed)
-    == if @policy.sheds_mirrors and @ledger.owners.size > 0 { 2 } else { 0 }
+  spec sheds = @policy.sheds_mirrors and @ledger.owners.size > 0
+  claim every pass: Pass { count_steps(result, :offer_room(pass)) == Int(sheds) }
+  claim count_steps(result, :shed) == 2 * Int(sheds)
+
   claim count_steps(result, :balance) == Int(@has_newcomers)
   claim count_steps(result, :gather) == 1 and count_steps(result, :apply) == 1
 
@@ -165,8 +167,8 @@ fn placing_steps(plan: Plan, unplaced: [Parcel]) -> List<Order> {
     handed_out(result, link) == unplaced.count(parcel => parcel.link == link)
   }
 
-  claim every order in result {
-    order.task is :receive | :look_up | :answer(_) | :place | :announce
+  claim every task: Task {
+    task is :receive | :look_up | :answer(_) | :place | :announce or count_steps(result, task) == 0
   }
 
   var orders = List<Order>(), turn = plan.round - 1
@@ -193,7 +195,6 @@ fn mail_wave(placer: WorkerId, wave: [Parcel]) -> Mail {
 
   var mail = Mail()
   for parcel in wave { mail.post(placer, :arrival(parcel)) }
-
   mail
 }
 

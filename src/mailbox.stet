@@ -129,6 +129,8 @@ pub fn Mailbox.accept(edit self, from: Address, step: Int, batch: Batch) -> Pack
       == if key == (step, from) and step >= @step { batch } else { (old @inbox).get(key) }
   }
 
+  claim identical(self, Mailbox { ..old self, inbox: @inbox })
+
   if step >= @step { @inbox[(step, from)] = batch }
   Packet { from: @address, to: from, step, body: :ack }
 }
