@@ -67,20 +67,35 @@ the round starts over.
 
 ## What's proved, checked and tested
 
-**Proved,** about single functions:
-- A worker's partial scores count each link that it's given exactly once at each end. Adding a
-  partial score credits all of it to its own endpoint, and the total is the same however the links are
-  divided. That each partial score reaches its master is checked as the program runs.
-- Going by what it knows, a placer picks a worker with room, and one that holds both endpoints if any
-  with room does. The limit leaves room for every link. That its knowledge is up to date is only tested.
-- The master that a home appoints is a holder with the most links, among those that it has on record.
-- A mailbox hands over each batch that it has filed for the previous step once, and forgets it.
+The rules are numbered as in NOTES.md.
 
-**Checked in every round,** by stopping the program: every score equals a single machine's, no endpoint
-gets results from two masters, and the number of links counted is right for each endpoint and in all.
+**Proved.** Each proof is about one call or one step, and covers the calls that don't stop the program.
 
-**Only tested:** the protocol as a whole. Generated runs with loss, repeats, joins, crashes and stalls
-look inside the workers for all six rules in NOTES.md. One test fails a worker at each tick of a round.
-Evening out, shedding, scripts and the report are only tested too.
+| Rule | What's proved | Where the proof stops |
+|-|-|-|
+| 1: moves | No step of a worker loses or copies a link. Each one that it had or was sent is afterward with it or in its mail. A worker has a replica of just the endpoints of its links, with the right count and fit. | That the mail gets there, and that the workers undo an abandoned try, are only tested. |
+| 1: recovery | The agenda of each try at a round hands out every new link and every link of a dropped worker once, and no other. The ledger supplies them with the last published scores. A finished round records each link with the worker that reported gaining it, or else where it was. | That the workers report what they gained is only tested, beyond the checks below. |
+| 1: mail | A mailbox makes one batch of the mail for each other node, and offers it for sending until it's acknowledged or the step ends. It hands over each batch that it has filed for the previous step once, and forgets it. | That the board waits for every batch before the next step is only tested. |
+| 1, 2: scoring | A worker's partial scores have the points and the count of each link that it's given, once at each end. Adding one credits both to its own endpoint, and both totals are the same however the links are divided. | The scores and fits that go in, delivery to the master and the new score are checked in every round. |
+| 3 | Going by what it knows, a placer picks a worker with room, and one that holds both endpoints if any with room does. It counts the link in that worker's load and at both endpoints, and changes nothing else. | That it's told the true loads and holders, and that the link then goes where it chose, are only tested. |
+| 4 | A roster has exactly the holders, links and fit that its home has on record. Its master is the holder with the most links, at least one, and then the lowest number. | That the record is up to date and reaches every holder is only tested. |
+| 5 | The limit leaves room for every link. A placer sends no worker more than it has room for. A taker offers no more room than it has, and no giver sends it more than it was offered. If all even out from the same loads, each gives just its excess, and nobody ends above an even share. | That the loads and offers they go by are the true ones is only tested. The limit itself is checked in every round. |
+| 6 | Both passes of shedding are on the agenda of every round that has links from an earlier one, unless mirrors are kept. A pass leaves at least one mirror fewer for each worker that moves anything, though they all choose at once. | It supposes that listed holders really hold their endpoints, that no link goes to a giver, and that the chosen moves are made. Those are only tested in a whole run, as is that shedding finds any moves at all. |
+
+**Checked in every round,** by stopping the program. Claims keep each check in its function, and don't
+show that it always passes.
+- Every score equals a single machine's. That version is itself only tested, against rounds worked by hand.
+- Only an endpoint's master scores it, and the board never gets two results for it.
+- The number of links counted is right for each endpoint and in all.
+- A worker is never given a link that it has, or told to send one that it hasn't.
+- No worker scores with more links than the limit.
+- Every link ends the round on record with a worker that hasn't been dropped, and no two report gaining it.
+
+**Only tested:** the protocol as a whole.
+- Generated runs with loss, repeats, joins, crashes and stalls look inside the workers for all six rules.
+  They judge each pass of shedding by itself, in every round.
+- A worker is failed at each tick of a round. Stalled workers are seen to wake up and send stale links,
+  scores and results, and the outcome is the same as if they never had.
+- The board's patience is tested to the tick. Scripts and the report are only tested too.
 
 Four rounds of 3.3 million links on 16 workers, with a join and a crash, took a minute and 2.9 GB.
