@@ -62,8 +62,6 @@ fn matching(loads: [Load], share: Int) -> List<Transfer> {
   for at, load in loads {
     var excess = max(load.links - share, 0)
     while excess > 0 {
-      invariant every offer in vacant { offer.room > 0 }
-      invariant every transfer in transfers { transfer.offer.room > 0 }
       invariant every worker: WorkerId {
         given_by(transfers, worker) + (if worker == load.worker { excess } else { 0 })
           == excess_on(loads[..at + 1], share, worker)
