@@ -78,15 +78,19 @@ test "givers that plan at the same time leave fewer mirrors, and overfill nobody
   expect members.all(worker => links_on(after, worker).size <= limit)
 }
 
-test "every worker gets a turn to give to every other" {
-  members = List.filled_by(each(2..10), at => 3 * at)
+test "every worker gets a turn to give to every other, however little room there is" {
+  members = List.filled_by(each(2..=17), at => 3 * at)
+  room = each(1, 2, 3, 100)
+  first = each(1, 1000)
+
+  // If there isn't room for all the givers at once, they have to wait their turns.
+  rounds = (members.size - 1).to_radix(2).size * if room >= members.size { 1 } else { members.size }
   var turns = Set<(WorkerId, WorkerId)>()
-  for round in 1..=4 {
+  for round in first..first + rounds {
+    plan = Plan(round, members, room * members.size, 0)
     for pass in Pass.all {
       for taker in members {
-        for (giver, _) in split_room(Plan(round, members, 1000, 0), pass, taker, 0) {
-          turns.add((giver, taker))
-        }
+        for (giver, _) in split_room(plan, pass, taker, 0) { turns.add((giver, taker)) }
       }
     }
   }
