@@ -34,6 +34,8 @@
 - A worker that fails after finishing its part of a round is dropped in the next.
 - The limit is an even share of the links, rounded up, plus `--slack` percent, rounded down. With no
   slack, there's little or no room to shed mirrors.
+- When mirrors are shed, a worker's room is split evenly among those that give to it, and they take
+  turns at what's left over. A mirror stays if its links don't all fit in one such part.
 - An endpoint is popular once it has more than two links for each worker.
 - A tie for master goes to the lowest worker. Equal scores are listed vacancies first, then by number.
 - Traffic includes what's sent again and what's sent in an abandoned try at a round, but not what a

@@ -13,12 +13,17 @@ import ./plan { Plan, WorkerId }
 // The givers of one pass are the takers of the other.
 pub type Pass = first | second
 
+// The number of bits in a worker's position, which is how many rounds pass before the sides repeat.
+fn cycle_length(plan: Plan) -> Int {
+  var bits = 1
+  while (plan.members.size - 1) >> bits > 0 { bits += 1 }
+  bits
+}
+
 // The sides follow one bit of a worker's position, and a different bit each round. So any two
 // workers are on opposite sides within a few rounds.
 fn givers(plan: Plan, pass: Pass) -> List<WorkerId> {
-  var bits = 1
-  while (plan.members.size - 1) >> bits > 0 { bits += 1 }
-  bit = plan.round % bits
+  bit = plan.round % cycle_length(plan)
   var chosen = List<WorkerId>()
   for at, member in plan.members {
     if (at >> bit) % 2 == Int(pass) { chosen.push(member) }
@@ -42,14 +47,14 @@ pub fn split_room(plan: Plan, pass: Pass, worker: WorkerId, load: Int) -> List<(
   var parts = List<(WorkerId, Int)>()
   if giving.has(worker) { return parts }
 
+  // The room may not go around, so another giver is first each time that these sides meet.
+  first = plan.round / cycle_length(plan)
   var room = plan.limit - load
   for turn in 0..giving.size {
     invariant parts.sum(part => part.1) + max(room, 0) == max(plan.limit - load, 0)
 
     part = room.ceil_div(giving.size - turn)
-    if part > 0 {
-      parts.push((giving[(plan.round + turn) % giving.size], part))
-    }
+    if part > 0 { parts.push((giving[(first + turn) % giving.size], part)) }
 
     room -= part
   }
