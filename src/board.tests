@@ -47,3 +47,10 @@ test "a silent worker is called 40 times before it's dropped" {
 
   expect calls == 40
 }
+
+test "a worker that last spoke between two calls gets its full 800 ticks" {
+  var board = started_board()
+  board.hear(2, :busy, 7)
+  board.wait_until(7 + 799)
+  expect board.members == [1, 2]
+}

@@ -378,6 +378,19 @@ test "workers that fall silent together are both dropped, and their numbers aren
   expect run.round().outcome.plan.members == [1, 2, 5]
 }
 
+test "a second failure is noticed on time, although the first starts the round over" {
+  var run = trial(4)
+  run.generate(30, 10)
+  run.cluster.schedule(Outage { worker: 2, mishap: :crash, after: 100 })
+  run.cluster.schedule(Outage { worker: 3, mishap: :crash, after: 140 })
+  round = run.round()
+  [first, second] = round.outcome.dropped else panic("both are dropped")
+
+  // The round was still held up in the same step when the second fell silent.
+  expect round.ticks < 2 * 800
+  expect second.task == first.task
+}
+
 test "an outage that's due after the next round ends falls in a later one" {
   var run = trial(3)
   run.generate(10, 4)
