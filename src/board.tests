@@ -54,3 +54,42 @@ test "a worker that last spoke between two calls gets its full 800 ticks" {
   board.wait_until(7 + 799)
   expect board.members == [1, 2]
 }
+
+type Tick = Int where 0 <= it <= 2000
+type Delay = Int where 1 <= it <= 20
+
+// Workers 2 to 4 each stop answering at a tick of their own. Nobody ever finishes `gather`, so the
+// round lasts until they've all been dropped.
+test "each worker is dropped for its own silence, whatever the others do" (
+  stops: [Tick; 3],
+  delay: Delay,
+) {
+  workers: List<WorkerId> = [1, 2, 3, 4]
+  var board = Board(workers, Policy { slack: 20, sheds_mirrors: true }), now = 0
+  var calls = board.start_round(now)
+  var last_word = Map.of(workers, worker => (worker, now)), missed = Map<WorkerId, List<Task>>()
+  while board.members != [1] {
+    now += delay
+    for call in replace(edit calls, []) {
+      :go(task) = call.body else panic("there are no links to hand out")
+      if call.to > 1 and now > stops[call.to - 2] {
+        missed.get_or_insert(call.to, []).push(task)
+      } else {
+        last_word[call.to] = now
+        body = if task is :gather { Body.busy } else { :done }
+        calls += board.receive(Packet { ..call, from: call.to, to: call.from, body }, now)
+      }
+    }
+
+    if calls.is_empty() {
+      now = board.deadline
+      calls = board.time_out(now)
+      expect board.members == workers.filter(worker => now - last_word[worker] < 800)
+    }
+  }
+
+  expect board.dropped.size == 3
+  for drop in board.dropped {
+    expect missed[drop.worker].size == 40 and drop.task == missed[drop.worker][0]
+  }
+}
