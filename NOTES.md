@@ -25,9 +25,10 @@
 - Generated seekers are numbered after the highest seeker so far.
 - A script can fail or stall each worker only once. A tick that's past the end of the next round falls
   in a later one, or never comes.
-- The board drops a worker after 800 ticks of silence, in which it has called it 40 times. With more than
-  about half of the packets lost, that soon happens to a healthy one. Below that it takes rare bad luck:
-  at 45%, about once in a thousand rounds of 16 workers.
+- The board calls the workers at least every 20 ticks, and drops one at the first call that's due after
+  800 ticks of silence in a round. The report names the step of the first call that it missed.
+- With more than about half of the packets lost, healthy workers are soon dropped too. Below that it takes
+  rare bad luck: at 45%, about once in a thousand rounds of 16 workers.
 - A dropped worker never comes back, and its number isn't reused.
 - The loads are evened out after a join even if the newcomer is dropped in that same round. Evening out
   can add mirrors.

@@ -12,15 +12,18 @@ import ./shedding { Pass }
 // Long enough for a `go`, a batch, its acknowledgment and a `done`.
 const retry_interval = 4 * network.max_delay
 
-// A worker is dropped once it has been silent for this many retry intervals in a row.
-const patience = 40
+// A worker is dropped once it has been silent for this many ticks of a round.
+const patience = 40 * retry_interval
 
 pub data Policy { slack: u16, sheds_mirrors: Bool }
 
 pub data NoWorkers { round: Int }
 
-// A worker that was dropped, and the step that was abandoned because of it.
+// A worker that was dropped, and the step in which it fell silent.
 pub data Dropped { worker: WorkerId, task: Task }
+
+// When a worker was last heard from, and the first step that it has been called to since.
+data Silence { since: Int, task: Task? = none }
 
 // A step, and what the board itself sends in it.
 data Order { task: Task, mail: Mail = Mail() }
@@ -31,7 +34,6 @@ type Attempt {
   orders: Deque<Order>,  // The first is the current step.
   waiting_for: Set<WorkerId> = Set(),
   reports: Reports = Reports(),
-  silent_intervals: Map<WorkerId, Int> = Map(),
 }
 
 pub data Outcome { plan: Plan, changes: Changes, dropped: List<Dropped> }
@@ -44,6 +46,7 @@ pub type Board {
   pub readonly outcome: Outcome? = none,  // This is none until the latest round has finished.
   round: Int = 0,
   has_newcomers: Bool = false,
+  silences: Map<WorkerId, Silence> = Map(),  // One for each member. They outlast an attempt.
   dropped: List<Dropped> = [],
   mailbox: Mailbox = Mailbox(board_address),
   attempt: Attempt? = none,
@@ -70,11 +73,12 @@ pub fn Board.admit(edit self, worker: WorkerId) {
 pub fn Board.start_round(edit self, now: Int) -> List<Packet> {
   @round += 1
   @outcome = none
+  @silences = Map.of(@members, worker => (worker, Silence { since: now }))
   @start_attempt(now)
 }
 
 pub fn Board.receive(edit self, packet: Packet, now: Int) -> List<Packet> {
-  if edit @attempt is some(attempt) { attempt.silent_intervals.swap_remove(packet.from) }
+  if edit @silences.get(packet.from) is some(silence) { silence = Silence { since: now } }
   if packet.body is :batch(batch) { return [@mailbox.accept(packet.from, packet.step, batch)] }
   if packet.step != @mailbox.step { return [] }
   edit attempt = @attempt else return []
@@ -93,16 +97,16 @@ pub fn Board.receive(edit self, packet: Packet, now: Int) -> List<Packet> {
 // Asks every worker again, even those that are done, since a busy one may be waiting for one that
 // has failed since it finished.
 pub fn Board.time_out(edit self, now: Int) -> List<Packet> {
-  edit attempt = @attempt else panic("a round is under way")
-  for worker in @members { attempt.silent_intervals.increment(worker) }
-  silent = @members.filter(worker => attempt.silent_intervals[worker] >= patience)
+  silent = @members.filter(worker => now - @silences[worker].since >= patience)
   if silent.is_empty() { return @call_step(now) }
 
   for worker in silent {
-    @dropped.push(Dropped { worker, task: attempt.orders[0].task })
+    task = @silences[worker].task else panic("every member is called in every retry interval")
+    @dropped.push(Dropped { worker, task })
+    @silences.swap_remove(worker)
   }
 
-  @members.retain(worker => not silent.has(worker))
+  @members.retain(worker => @silences.has(worker))
 
   // Mail is only read in the step after it was sent. So skipping a number makes every node ignore
   // what was sent in the abandoned step, even if a dropped worker is alive and sends it later.
@@ -214,9 +218,14 @@ fn Board.start_step(edit self, now: Int) -> List<Packet> {
 
 fn Board.call_step(edit self, now: Int) -> List<Packet> {
   attempt = @attempt else panic("a round is under way")
+  task = attempt.orders[0].task
+  for _, edit silence in @silences {
+    if silence.task is none { silence.task = task }
+  }
+
   @deadline = now + retry_interval
   @mailbox.outgoing() + @members.map(to => {
-    Packet { from: board_address, to, step: @mailbox.step, body: :go(attempt.orders[0].task) }
+    Packet { from: board_address, to, step: @mailbox.step, body: :go(task) }
   })
 }
 
