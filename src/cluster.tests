@@ -442,17 +442,14 @@ test "workers that join are given their share of the links" {
   expect outcome.changes == ledger.Changes { moved: loads[2] + loads[3] }
 }
 
-test "the loads are evened out even if the newcomer is dropped at once" {
-  var run = trial(2, slack: 100)
+test "no links move for a newcomer that's dropped at once" {
+  var run = trial(2, slack: 100, sheds_mirrors: each(false, true))
   for seeker in 0..2 { run.add(Link { seeker, vacancy: 1, fit: 1 }) }
   run.cluster.schedule(Outage { worker: 3, mishap: :stall })
   run.round()
   run.cluster.join()
   outcome = run.round().outcome
-
-  // Evening out splits the two links, and shedding then brings them together on the other worker.
-  expect outcome.plan.members == [1, 2] and outcome.changes.moved == 2
-  expect run.witness.savings.sum() == 1 and run.mirrors() == 0
+  expect outcome.plan.members == [1, 2] and run.mirrors() == 0 and outcome.changes.moved == 0
 }
 
 test "a newcomer can take over from the only other worker" {
