@@ -130,9 +130,7 @@ fn Trial.round(edit self) -> ignorable Round {
   @scores = single_machine.score_round(@links, @scores)
   expect @cluster.board.ledger.scores() == @scores
   @expect_preferred_workers(placed_before, round.outcome.plan.limit)
-  has_same_workers =
-    members_before == round.outcome.plan.members and round.outcome.dropped.is_empty()
-  if has_same_workers and placed_before == @links.size {
+  if members_before == round.outcome.plan.members and placed_before == @links.size {
     // Only shedding has happened, so if any link has moved, there are fewer mirrors.
     expect @mirrors_reported() <= mirrors_before - min(round.outcome.changes.moved, 1)
   }
@@ -450,6 +448,26 @@ test "no links move for a newcomer that's dropped at once" {
   run.cluster.join()
   outcome = run.round().outcome
   expect outcome.plan.members == [1, 2] and run.mirrors() == 0 and outcome.changes.moved == 0
+}
+
+test "a newcomer that doesn't last its first round leaves no trace" (
+  extra_workers: Few,
+  seekers: (Few, Few),
+  slack: u8,
+  sheds_mirrors: Bool,
+  mishap: Mishap,
+  after: u8,
+) {
+  var plain = trial(1 + extra_workers, slack: slack, sheds_mirrors: sheds_mirrors)
+  plain.generate(3 * seekers.0, 12)
+  plain.round()
+  plain.generate(3 * seekers.1, 12)
+  var joined = copy plain
+  joined.cluster.join()
+  joined.cluster.schedule(Outage { worker: 2 + extra_workers, mishap, after })
+  if joined.round().outcome.plan.members == plain.round().outcome.plan.members {
+    expect joined.cluster.board.ledger == plain.cluster.board.ledger
+  }
 }
 
 test "a newcomer can take over from the only other worker" {
