@@ -30,7 +30,7 @@
 - With more than about half of the packets lost, healthy workers are soon dropped too. Below that it takes
   rare bad luck: at 45%, about once in a thousand rounds of 16 workers.
 - A dropped worker never comes back, and its number isn't reused.
-- The loads are evened out after a join even if the newcomer is dropped in that same round. Evening out
+- The loads are evened out after a join, unless every newcomer is dropped in that same round. Evening out
   can add mirrors.
 - A worker that fails after finishing its part of a round is dropped in the next.
 - The limit is an even share of the links, rounded up, plus `--slack` percent, rounded down. With no

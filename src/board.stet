@@ -45,7 +45,7 @@ pub type Board {
   pub readonly deadline: Int = 0,         // When to call `time_out`.
   pub readonly outcome: Outcome? = none,  // This is none until the latest round has finished.
   round: Int = 0,
-  has_newcomers: Bool = false,
+  newcomers: Set<WorkerId> = Set(),          // The members that haven't finished a round yet.
   silences: Map<WorkerId, Silence> = Map(),  // One for each member. They outlast an attempt.
   dropped: List<Dropped> = [],
   mailbox: Mailbox = Mailbox(board_address),
@@ -66,7 +66,7 @@ pub fn Board.admit(edit self, worker: WorkerId) {
   require @attempt is none
 
   @members.push(worker)
-  @has_newcomers = true
+  @newcomers.add(worker)
 }
 
 // This, `receive` and `time_out` return the packets to send.
@@ -104,6 +104,7 @@ pub fn Board.time_out(edit self, now: Int) -> List<Packet> {
     task = @silences[worker].task else panic("every member is called in every retry interval")
     @dropped.push(Dropped { worker, task })
     @silences.swap_remove(worker)
+    @newcomers.swap_remove(worker)
   }
 
   @members.retain(worker => @silences.has(worker))
@@ -132,11 +133,11 @@ fn Board.agenda(self, plan: Plan) -> List<Order> {
   claim every pass: Pass { count_steps(result, :offer_room(pass)) == Int(sheds) }
   claim count_steps(result, :shed) == 2 * Int(sheds)
 
-  claim count_steps(result, :balance) == Int(@has_newcomers)
+  claim count_steps(result, :balance) == Int(not @newcomers.is_empty())
   claim count_steps(result, :gather) == 1 and count_steps(result, :apply) == 1
 
   var orders = steps([:begin(plan)])
-  if @has_newcomers { orders += steps([:share_loads, :balance, :announce]) }
+  if not @newcomers.is_empty() { orders += steps([:share_loads, :balance, :announce]) }
 
   if @policy.sheds_mirrors and not @ledger.owners.is_empty() {
     orders += shedding_steps(:first) + shedding_steps(:second)
@@ -232,6 +233,6 @@ fn Board.call_step(edit self, now: Int) -> List<Packet> {
 fn Board.publish(edit self) {
   var attempt = @attempt.take() else panic("a round is under way")
   changes = @ledger.commit(take attempt.reports, @members)
-  @has_newcomers = false
+  @newcomers.clear()
   @outcome = Outcome { plan: attempt.plan, changes, dropped: replace(edit @dropped, []) }
 }
