@@ -479,6 +479,15 @@ test "a newcomer can take over from the only other worker" {
   expect run.round().outcome.changes == ledger.Changes { recovered: run.links.size }
 }
 
+// With so many, stet reports any large value that's copied for each worker.
+test "ten thousand workers can score a link" {
+  var cluster = trial(10_000).cluster
+  cluster.add_link(Link { seeker: 1, vacancy: 1, fit: 5 })
+  for _ in 0..2 {
+    expect cluster.run_round().outcome.plan.members.size == 10_000
+  }
+}
+
 // At this loss, a worker misses all its calls in about one step in a million. With half as many
 // calls, it would be one in a thousand, and this run has about ten thousand.
 test "healthy workers last a hundred rounds with nearly half of the packets lost" {
