@@ -25,6 +25,8 @@ delays, reorders, loses and repeats packets. The same script and options always 
 
 The exit code is 1 if no worker is left, 2 for a bad script or option, and 3 if output was lost.
 Only memory limits the numbers of workers and links, and running out of it exits with 102.
+Traffic grows at least with the square of the workers. A join makes each tell every other its load, which
+for 2000 of them takes 8 million packets and 1 GB.
 
 ## Reading the output
 

@@ -373,7 +373,7 @@ test "workers that fall silent together are both dropped, and their numbers aren
   run.cluster.schedule(Outage { worker: 4, mishap: :stall })
   expect run.round().outcome.dropped.map(drop => drop.worker) == [3, 4]
   run.cluster.join()
-  expect run.round().outcome.plan.members == [1, 2, 5]
+  expect run.round().outcome.plan.members.value == [1, 2, 5]
 }
 
 test "a second failure is noticed on time, although the first starts the round over" {
@@ -416,7 +416,7 @@ test "only a dropped worker's links are recovered" {
   held = run.work(2).shard.links.size
   run.cluster.schedule(Outage { worker: 2, mishap: :crash })
   outcome = run.round().outcome
-  expect outcome.plan.members == [1, 3] and outcome.changes.recovered == held
+  expect outcome.plan.members.value == [1, 3] and outcome.changes.recovered == held
 }
 
 test "a round can't be scored once every worker is gone" {
@@ -447,7 +447,7 @@ test "no links move for a newcomer that's dropped at once" {
   run.round()
   run.cluster.join()
   outcome = run.round().outcome
-  expect outcome.plan.members == [1, 2] and run.mirrors() == 0 and outcome.changes.moved == 0
+  expect outcome.plan.members.value == [1, 2] and run.mirrors() == 0 and outcome.changes.moved == 0
 }
 
 test "a newcomer that doesn't last its first round leaves no trace" (

@@ -8,9 +8,9 @@ pub type Members = List<WorkerId> where not it.is_empty()
 
 pub data Plan {
   round: Int,
-  members: Members,
-  share: Int,  // An even share of all the links, rounded up.
-  limit: Int,  // A worker has room while it holds fewer links than this.
+  members: Frozen<Members>,  // Shared, since every worker is sent it and keeps it.
+  share: Int,                // An even share of all the links, rounded up.
+  limit: Int,                // A worker has room while it holds fewer links than this.
 }
 
 // The limit is `slack` percent above the share.
@@ -19,7 +19,7 @@ pub fn Plan.new(round: Int, take members: Members, links: Size, slack: u16) -> P
   claim result.share * result.members.size >= links and result.limit >= result.share
 
   share = links.ceil_div(members.size)
-  Plan { round, members, share, limit: share + share * Int(slack) / 100 }
+  Plan { round, members: Frozen.of(members), share, limit: share + share * Int(slack) / 100 }
 }
 
 // The worker whose directory lists an endpoint's holders. It need not hold the endpoint itself.

@@ -51,7 +51,7 @@ test "givers that plan at the same time leave fewer mirrors, and overfill nobody
 
   members: List<WorkerId> = [0, 1, 2, 3]
   limit = spare + (members.map(worker => links_on(before, worker).size).max() else 0)
-  plan = Plan { round, members, share: limit, limit }
+  plan = Plan { round, members: Frozen.of(members), share: limit, limit }
   var offers = List.filled(4, List<Offer>())
   for worker in members {
     for (giver, room) in split_room(plan, pass, worker, links_on(before, worker).size) {
