@@ -15,8 +15,14 @@ pub data Plan {
 
 // The limit is `slack` percent above the share.
 pub fn Plan.new(round: Int, take members: Members, links: Size, slack: u16) -> Plan {
+  claim result.round == round and result.members.value == old members
+
   // There's room for every link.
   claim result.share * result.members.size >= links and result.limit >= result.share
+
+  // No smaller share would do, and the slack is rounded down by less than one link.
+  claim (result.share - 1) * result.members.size < links
+  claim 0 <= result.share * (100 + Int(slack)) - 100 * result.limit < 100
 
   share = links.ceil_div(members.size)
   Plan { round, members: Frozen.of(members), share, limit: share + share * Int(slack) / 100 }
