@@ -59,6 +59,9 @@ pub fn Mailbox.open(edit self, step: Int) -> List<Letter> {
 
   claim result.size == (old @inbox).count((key, _) => key.0 == step - 1)
 
+  // The step before is over, so no repeat of its mail is filed, and none of its own is sent again.
+  claim @step == step and @address == old @address and @unacknowledged.is_empty()
+
   // They can't be read again, and an early batch is kept.
   claim every key: (Int, Address) {
     @inbox.get(key) == if key.0 >= step { (old @inbox).get(key) } else { none }
@@ -84,6 +87,7 @@ pub fn Mailbox.send(edit self, take mail: Mail) {
   claim every to, entries in (old mail).entries { @has_sent(to, entries) }
 
   // Nothing else is sent or filed.
+  claim @step == old @step and @address == old @address
   claim every to: Address {
     (to != @address and (old mail).entries.has(to))
       or @unacknowledged.get(to) == (old @unacknowledged).get(to)
@@ -106,7 +110,8 @@ pub fn Mailbox.send(edit self, take mail: Mail) {
 
 // The batches to send, or to send again.
 pub fn Mailbox.outgoing(self) -> List<Packet> {
-  claim result.size == @unacknowledged.size
+  claim result.size == @unacknowledged.size and result.is_empty() == @is_settled()
+  claim every packet in result { packet.body is :batch(_) }
   claim every to, batch in @unacknowledged {
     result.has(Packet { from: @address, to, step: @step, body: :batch(batch) })
   }
@@ -131,6 +136,9 @@ pub fn Mailbox.accept(edit self, from: Address, step: Int, batch: Batch) -> Pack
 
   claim identical(self, Mailbox { ..old self, inbox: @inbox })
 
+  // The acknowledgment is for this batch, so a stale one can't vouch for a later one that was lost.
+  claim result == Packet { from: @address, to: from, step, body: :ack }
+
   if step >= @step { @inbox[(step, from)] = batch }
   Packet { from: @address, to: from, step, body: :ack }
 }
@@ -139,9 +147,12 @@ pub fn Mailbox.accept(edit self, from: Address, step: Int, batch: Batch) -> Pack
 pub fn Mailbox.acknowledge(edit self, from: Address, step: Int) -> Bool {
   // A batch is only given up on when its own receiver acknowledges this very step.
   claim every to: Address {
-    @unacknowledged.has(to)
-      == ((old @unacknowledged).has(to) and not (to == from and step == @step))
+    @unacknowledged.get(to)
+      == if to == from and step == @step { none } else { (old @unacknowledged).get(to) }
   }
+
+  claim identical(self, Mailbox { ..old self, unacknowledged: @unacknowledged })
+  claim result == (@unacknowledged.is_empty() and not (old @unacknowledged).is_empty())
 
   step == @step and @unacknowledged.swap_remove(from) is not none and @is_settled()
 }

@@ -15,6 +15,19 @@ pub fn Worker.new(id: WorkerId) -> Worker { Worker { mailbox: Mailbox(id) } }
 
 // Returns the packets to send.
 pub fn Worker.receive(edit self, packet: Packet) -> List<Packet> {
+  // Only the first call of a later step makes it do any work, however late or often packets come.
+  claim if packet.body is :go(_) and packet.step > (old @mailbox).step {
+    @mailbox.step == packet.step
+  } else {
+    @mailbox.step == (old @mailbox).step
+      and identical(self, Worker { ..old self, mailbox: @mailbox })
+  }
+
+  // It only says that a step is done once it has no batch left to send.
+  claim every reply in result {
+    if reply.body is :done { reply.step == @mailbox.step and @mailbox.is_settled() }
+  }
+
   match packet.body {
     :go(task) => {
       if packet.step < @mailbox.step { return [] }
