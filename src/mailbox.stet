@@ -2,7 +2,7 @@
 // is sent again until it's acknowledged, and is filed by its step and sender, so a repeat changes
 // nothing.
 import ./graph { Link }
-import ./protocol { Address, Batch, Entry, Packet, copies_in }
+import ./protocol { Address, Batch, Entry, Packet, copies_in, room_in }
 
 // What a node has to send in one step.
 pub type Mail { entries: Map<Address, List<Entry>> = Map() }
@@ -13,6 +13,9 @@ pub spec fn Mail.to(self, address: Address) -> [Entry] { @entries.get(address) e
 pub spec fn Mail.copies(self, link: Link) -> Int {
   @entries.values().sum(entries => copies_in(entries, link))
 }
+
+// How much room this mail offers, to everyone together.
+pub spec fn Mail.room(self) -> Int { @entries.values().sum(entries => room_in(entries)) }
 
 pub spec fn Mail.has_same_links(self, other: Mail) -> Bool {
   every link: Link { @copies(link) == other.copies(link) }
@@ -28,6 +31,8 @@ pub fn Mail.post(edit self, to: Address, take entry: Entry) {
   claim every link: Link {
     @copies(link) == (old self).copies(link) + copies_in([old entry], link)
   }
+
+  claim @room() == (old self).room() + room_in([old entry])
 
   @entries.get_or_insert(to, []).push(entry)
 }

@@ -55,6 +55,11 @@ pub spec fn copies_in(entries: [Entry], link: Link) -> Int {
   entries.count(entry => entry is :arrival(parcel) | :link(parcel) and parcel.link == link)
 }
 
+// How much room these entries offer.
+pub spec fn room_in(entries: [Entry]) -> Int {
+  entries.sum(entry => if entry is :room(room) { max(room, 0) } else { 0 })
+}
+
 pub type Batch = Frozen<List<Entry>>
 
 pub type Body = go(Task) | busy | done | batch(Batch) | ack

@@ -141,6 +141,9 @@ fn Work.balance(edit self, input: Input, edit mail: Mail) {
 fn Work.offer_room(self, pass: Pass, edit mail: Mail) {
   claim mail.has_same_links(old mail)
 
+  // Even if every offer is taken up, this worker stays within the limit.
+  claim mail.room() <= (old mail).room() + max(@plan.limit - @shard.links.size, 0)
+
   for (giver, room) in shedding.split_room(@plan, pass, @id, @shard.links.size) {
     mail.post(giver, :room(room))
   }
