@@ -60,6 +60,15 @@ pub spec fn room_in(entries: [Entry]) -> Int {
   entries.sum(entry => if entry is :room(room) { max(room, 0) } else { 0 })
 }
 
+// How many points the partial scores among these entries bring to an endpoint.
+pub spec fn points_in(entries: [Entry], end: Endpoint) -> Int {
+  entries.sum(entry => if entry is :partial(at, partial) and at == end {
+    partial.points
+  } else {
+    0
+  })
+}
+
 pub type Batch = Frozen<List<Entry>>
 
 pub type Body = go(Task) | busy | done | batch(Batch) | ack

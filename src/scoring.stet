@@ -18,7 +18,7 @@ pub data Partial { points: Int = 0, links: Int = 0 }
 pub type Standings = Map<Endpoint, Standing>
 pub type Partials = Map<Endpoint, Partial>
 
-spec fn points_of(partials: Partials, endpoint: Endpoint) -> Int {
+pub spec fn points_of(partials: Partials, endpoint: Endpoint) -> Int {
   partials.get(endpoint)?.points else 0
 }
 
@@ -27,7 +27,7 @@ spec fn links_of(partials: Partials, endpoint: Endpoint) -> Int {
 }
 
 // What a link should bring to an endpoint: a part of the score at its other end, if it touches it.
-spec fn due(link: Link, endpoint: Endpoint, standings: Standings) -> Int {
+pub spec fn due(link: Link, endpoint: Endpoint, standings: Standings) -> Int {
   match endpoint {
     :seeker(id) if id == link.seeker => part_of(standings.get(:vacancy(link.vacancy)), link.fit)
     :vacancy(id) if id == link.vacancy => part_of(standings.get(:seeker(link.seeker)), link.fit)

@@ -6,7 +6,7 @@ import ./graph { Endpoint, Link }
 import ./mailbox { Letter, Mail }
 import ./placement { Load, Placer, room_on }
 import ./plan { Plan, WorkerId }
-import ./protocol { Address, Task, Verdict, board_address, copies_in }
+import ./protocol { Address, Task, Verdict, board_address, copies_in, points_in }
 import ./scoring { Partials, Standing, Standings }
 import ./shard { Parcel, Shard }
 import ./shedding { Pass }
@@ -250,13 +250,63 @@ fn Work.gather(self, edit mail: Mail) {
   claim mail.has_same_links(old mail)
   claim @shard.links.size <= @plan.limit
 
+  // Each link here is credited once to each of its endpoints, in the mail for that one's master.
+  claim every to: Address {
+    every end: Endpoint {
+      points_in(mail.to(to), end) - points_in((old mail).to(to), end)
+        == if @is_master(to, end) {
+          @shard.links.keys().sum(link => scoring.due(link, end, @standings()))
+        } else {
+          0
+        }
+    }
+  }
+
   if @shard.links.size > @plan.limit { panic("a worker has more links than it has room for") }
+  @post_partials(scoring.gather(@shard.links.keys(), @standings()), edit mail)
+}
+
+spec fn Work.is_master(self, worker: Address, end: Endpoint) -> Bool {
+  @rosters.get(end) is some(roster) and roster.master == worker
+}
+
+fn Work.standings(self) -> Standings {
+  // A score is split by the fit of all the endpoint's links, and not just of those that are here.
+  claim every end, standing in result {
+    @shard.replicas.get(end)?.score == standing.score and @rosters.get(end)?.fit == standing.fit
+  }
+
+  claim every end, _ in @shard.replicas { result.has(end) }
+
   var standings: Standings = Map()
   for endpoint, replica in @shard.replicas {
     standings[endpoint] = Standing { score: replica.score, fit: @rosters[endpoint].fit }
   }
 
-  for endpoint, partial in scoring.gather(@shard.links.keys(), standings) {
+  standings
+}
+
+fn Work.post_partials(self, partials: Partials, edit mail: Mail) {
+  claim mail.has_same_links(old mail)
+  claim every to: Address {
+    every end: Endpoint {
+      points_in(mail.to(to), end) - points_in((old mail).to(to), end)
+        == if @is_master(to, end) { scoring.points_of(partials, end) } else { 0 }
+    }
+  }
+
+  for endpoint, partial in partials {
+    invariant every to: Address {
+      every end: Endpoint {
+        points_in(mail.to(to), end) - points_in((old mail).to(to), end)
+          == if @is_master(to, end) and not _rest.has(end) {
+            scoring.points_of(partials, end)
+          } else {
+            0
+          }
+      }
+    }
+
     mail.post(@rosters[endpoint].master, :partial(endpoint, partial))
   }
 }
