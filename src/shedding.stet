@@ -62,7 +62,7 @@ pub fn split_room(plan: Plan, pass: Pass, worker: WorkerId, load: Int) -> List<(
   parts
 }
 
-type Rosters = Map<Endpoint, Roster>
+pub type Rosters = Map<Endpoint, Roster>
 
 spec fn is_holder(rosters: Rosters, end: Endpoint, worker: WorkerId) -> Bool {
   rosters.get(end) is some(roster) and roster.holders.has(worker)

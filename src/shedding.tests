@@ -62,15 +62,16 @@ test "givers that plan at the same time leave fewer mirrors, and overfill nobody
   var after = copy before, everyone = List<Member>()
   for giver in members {
     links = links_on(before, giver)
-    chosen = moves(links, rosters_of(before), offers[giver])
+    known = rosters_of(before).filter((_, roster) => roster.holders.has(giver))
+    chosen = moves(links, known, offers[giver])
     for move in chosen { after[move.link] = move.to }
-    everyone.push(Member { id: giver, links, moves: chosen })
+    everyone.push(Member { id: giver, links, rosters: known, moves: chosen })
   }
 
   // Real passes meet the proof's conditions, and what it counts are their replicas.
   rosters = rosters_of(before)
   slots = rosters.keys().flat_map(end => members.map(worker => (end, worker)))
-  claim is_fair_pass(everyone, rosters, slots)
+  claim is_fair_pass(everyone, slots)
   claim replicas(everyone, 0, slots) == rosters.size + mirrors(before)
   claim replicas(everyone, everyone.size, slots) == rosters.size + mirrors(after)
 

@@ -1,8 +1,8 @@
 // Why shedding leaves fewer mirrors.
 part of shedding
 
-// A worker in one pass: the links that it starts with, and the moves that it makes.
-pub data Member { id: WorkerId, links: List<Link>, moves: List<Move> }
+// A worker in one pass: the links and rosters that it starts with, and the moves that it makes.
+pub data Member { id: WorkerId, links: List<Link>, rosters: Rosters, moves: List<Move> }
 
 // An endpoint on a worker.
 type Slot = (Endpoint, WorkerId)
@@ -26,7 +26,7 @@ pub spec fn replicas(members: [Member], turns: Int, slots: [Slot]) -> Int {
 // What a pass relies on. Each worker has its own number, no link goes to a worker that gives any,
 // and a worker that a roster lists does hold the endpoint. `slots` has no repeats, and covers at
 // least the replicas at the start.
-pub spec fn is_fair_pass(members: [Member], rosters: Rosters, slots: [Slot]) -> Bool {
+pub spec fn is_fair_pass(members: [Member], slots: [Slot]) -> Bool {
   members.all_distinct(member => member.id)
     and slots.all_distinct(slot => slot)
     and (every member in members {
@@ -37,8 +37,10 @@ pub spec fn is_fair_pass(members: [Member], rosters: Rosters, slots: [Slot]) -> 
         taker.moves.is_empty() or every move in giver.moves { move.to != taker.id }
       }
     })
-    and every slot in slots {
-      if is_holder(rosters, slot.0, slot.1) { is_held(members, 0, slot) }
+    and every member in members {
+      every slot in slots {
+        if is_holder(member.rosters, slot.0, slot.1) { is_held(members, 0, slot) }
+      }
     }
 }
 
@@ -50,47 +52,45 @@ spec fn covers(slots: [Slot], worker: WorkerId, links: [Link]) -> Bool {
 
 // Although the givers choose at the same time, there's at least one replica fewer for each that
 // moves anything. Every endpoint keeps one replica as its master, so it's the mirrors that go.
-pub proof fn a_pass_sheds_mirrors(
-  members: [Member],
-  rosters: Rosters,
-  offers: [List<Offer>],
-  slots: [Slot],
-) {
-  require is_fair_pass(members, rosters, slots), offers.size == members.size
-  require every at, member in members { moves(member.links, rosters, offers[at]) returns _ }
-  require every at, member in members { moves(member.links, rosters, offers[at]) == member.moves }
+pub proof fn a_pass_sheds_mirrors(members: [Member], offers: [List<Offer>], slots: [Slot]) {
+  require is_fair_pass(members, slots), offers.size == members.size
+  require every at, member in members { moves(member.links, member.rosters, offers[at]) returns _ }
+  require every at, member in members {
+    moves(member.links, member.rosters, offers[at]) == member.moves
+  }
+
   claim replicas(members, members.size, slots)
     <= replicas(members, 0, slots) - members.count(member => not member.moves.is_empty())
 
-  turns_add_up(members, rosters, slots, members.size)
+  turns_add_up(members, slots, members.size)
 }
 
-spec fn is_worthwhile(member: Member, rosters: Rosters) -> Bool {
+spec fn is_worthwhile(member: Member) -> Bool {
   are_moves_of(member.moves, member.links)
-    and gain(member.links, rosters, member.moves) >= Int(not member.moves.is_empty())
+    and gain(member.links, member.rosters, member.moves) >= Int(not member.moves.is_empty())
 }
 
-proof fn turns_add_up(members: [Member], rosters: Rosters, slots: [Slot], turns: Int) {
-  require is_fair_pass(members, rosters, slots), 0 <= turns <= members.size
-  require every member in members { is_worthwhile(member, rosters) }
+proof fn turns_add_up(members: [Member], slots: [Slot], turns: Int) {
+  require is_fair_pass(members, slots), 0 <= turns <= members.size
+  require every member in members { is_worthwhile(member) }
   claim replicas(members, turns, slots)
     <= replicas(members, 0, slots) - members[..turns].count(member => not member.moves.is_empty())
 
   if turns > 0 {
     turn = turns - 1
     member = members[turn]
-    turns_add_up(members, rosters, slots, turn)
-    gain_counts_slots(member.id, member.links, rosters, member.moves, slots)
+    turns_add_up(members, slots, turn)
+    gain_counts_slots(member.id, member.links, member.rosters, member.moves, slots)
     prove every slot in slots {
       Int(is_held(members, turns, slot))
-          + saved(member.id, member.links, rosters, member.moves, slot)
+          + saved(member.id, member.links, member.rosters, member.moves, slot)
         <= Int(is_held(members, turn, slot))
     } by {
-      one_turn(members, rosters, slots, turn, slot)
+      one_turn(members, slots, turn, slot)
     }
 
     prove replicas(members, turns, slots)
-        + slots.sum(slot => saved(member.id, member.links, rosters, member.moves, slot))
+        + slots.sum(slot => saved(member.id, member.links, member.rosters, member.moves, slot))
       <= replicas(members, turn, slots)
   }
 }
@@ -103,16 +103,20 @@ spec fn saved(giver: WorkerId, links: [Link], rosters: Rosters, moves: [Move], s
 }
 
 // The other givers' moves can't make a slot turn out worse than this one expects.
-proof fn one_turn(members: [Member], rosters: Rosters, slots: [Slot], turn: Int, slot: Slot) {
-  require is_fair_pass(members, rosters, slots), 0 <= turn < members.size, slots.has(slot)
-  claim Int(is_held(members, turn + 1, slot))
-      + saved(members[turn].id, members[turn].links, rosters, members[turn].moves, slot)
-    <= Int(is_held(members, turn, slot))
+proof fn one_turn(members: [Member], slots: [Slot], turn: Int, slot: Slot) {
+  require is_fair_pass(members, slots), 0 <= turn < members.size, slots.has(slot)
+  claim Int(is_held(members, turn + 1, slot)) + saved(
+    members[turn].id,
+    members[turn].links,
+    members[turn].rosters,
+    members[turn].moves,
+    slot,
+  ) <= Int(is_held(members, turn, slot))
 
   member = members[turn]
 
   // A replica that it counts on is still there, since a taker gives nothing up.
-  prove if brings(member.moves, slot.0, slot.1) and is_holder(rosters, slot.0, slot.1) {
+  prove if brings(member.moves, slot.0, slot.1) and is_holder(member.rosters, slot.0, slot.1) {
     is_held(members, turn, slot)
   }
 
