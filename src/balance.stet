@@ -20,6 +20,11 @@ pub spec fn sent_to(moves: [Move], worker: WorkerId) -> Int {
   moves.count(move => move.to == worker)
 }
 
+// Each move is of one of these links, and none is moved twice.
+pub spec fn are_moves_of(moves: [Move], links: [Link]) -> Bool {
+  moves.all_distinct(move => move.link) and every move in moves { links.has(move.link) }
+}
+
 // One worker's leave to send some of its excess to another.
 data Transfer { giver: WorkerId, offer: Offer }
 
@@ -111,16 +116,33 @@ fn take_room(edit vacant: Deque<Offer>, wanted: Int) -> Offer {
   Offer { ..taker, room: wanted }
 }
 
-// Fills each offer. Links that share their quieter endpoint go together, so that it isn't mirrored.
-pub fn moves(links: [Link], rosters: Map<Endpoint, Roster>, offers: [Offer]) -> List<Move> {
-  claim every worker: WorkerId { sent_to(result, worker) == offered_by(offers, worker) }
+// Links that share their quieter endpoint go together, so that it isn't mirrored.
+fn leaving_order(links: [Link], rosters: Map<Endpoint, Roster>) -> List<Link> {
+  proved require links.all_distinct(link => link)
+  claim result.all_distinct(link => link) and every link in result { links.has(link) }
 
   groups = links.group_by(link => {
     [seeker, vacancy] = link.ends()
     if rosters[seeker].links <= rosters[vacancy].links { seeker } else { vacancy }
   })
 
-  in_order = groups.values().flat_map(group => group)
+  prove every end, group in groups {
+    group.all_distinct(link => link) and every other, others in groups {
+      end == other or every link in group { not others.has(link) }
+    }
+  }
+
+  proof groups_repeat_nothing(groups.values())
+  groups.values().flat_map(group => group)
+}
+
+// Fills each offer.
+pub fn moves(links: [Link], rosters: Map<Endpoint, Roster>, offers: [Offer]) -> List<Move> {
+  proved require links.all_distinct(link => link)
+  claim are_moves_of(result, links)
+  claim every worker: WorkerId { sent_to(result, worker) == offered_by(offers, worker) }
+
+  in_order = leaving_order(links, rosters)
   var chosen = List<Move>()
   for at, offer in offers {
     for filled in 0..offer.room {
@@ -128,6 +150,8 @@ pub fn moves(links: [Link], rosters: Map<Endpoint, Roster>, offers: [Offer]) -> 
         sent_to(chosen, worker)
           == offered_by(offers[..at], worker) + if worker == offer.worker { filled } else { 0 }
       }
+
+      invariant every i, move in chosen { in_order.get(i) == move.link }
 
       chosen.push(Move { link: in_order[chosen.size], to: offer.worker })
     }

@@ -5,7 +5,7 @@
 // same time can't undo each other, and save at least as many mirrors as each giver expected.
 part proofs/shedding
 
-import ./balance { Move, Offer, offered_by, sent_to }
+import ./balance { Move, Offer, are_moves_of, offered_by, sent_to }
 import ./directory { Roster }
 import ./graph { Endpoint, Link }
 import ./plan { Plan, WorkerId }
@@ -80,11 +80,6 @@ spec fn brings(moves: [Move], end: Endpoint, worker: WorkerId) -> Bool {
 // How many of an endpoint's links a giver has left after some moves.
 spec fn links_left(links: [Link], moves: [Move], end: Endpoint) -> Int {
   links.count(link => link.touches(end) and not is_moved(moves, link))
-}
-
-// Each move is of one of these links, and none is moved twice.
-spec fn are_moves_of(moves: [Move], links: [Link]) -> Bool {
-  moves.all_distinct(move => move.link) and every move in moves { links.has(move.link) }
 }
 
 // How many more replicas some moves remove from the giver than they add to the takers.

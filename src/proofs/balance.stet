@@ -47,3 +47,16 @@ proof fn givers_add_up(
     givers_add_up(transfers, givers[..last], allotments[..last], taker)
   }
 }
+
+proof fn groups_repeat_nothing(groups: [List<Link>]) {
+  require every group in groups { group.all_distinct(link => link) }
+  require every at, group in groups {
+    every earlier in 0..at {
+      every link in group { not groups[earlier].has(link) }
+    }
+  }
+
+  claim groups.flat_map(group => group).all_distinct(link => link)
+
+  if groups.size > 0 { groups_repeat_nothing(groups[..groups.size - 1]) }
+}
