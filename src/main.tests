@@ -101,6 +101,32 @@ test "a failure is reported in the round that notices it" with scenarios {
   })
 }
 
+test "the report names the part of the round in which a worker fell silent" with scenarios {
+  with_tool(() => {
+    var activities = List<Text>()
+    for tick in 0..400 by 8 {
+      input = "{tiny}join\nlink s3 v1 5\nfail w1 at {tick}\nround\n"
+      (_, some(rest)) = run_command("-", input).stdout.cut_text("fell silent while ") else continue
+      activities.push(rest.cut(',').0)
+    }
+
+    directory = "updating the directory"
+    activities.dedup()
+    expect activities == [
+      "starting",
+      "evening out the loads",
+      directory,
+      "shedding mirrors",
+      directory,
+      "shedding mirrors",
+      directory,
+      "placing links",
+      directory,
+      "scoring",
+    ]
+  })
+}
+
 test "links move to a worker that joins" with scenarios {
   with_tool(() => {
     result = run_command("- --workers 1", input: "{tiny}join\nround\n")
