@@ -8,6 +8,10 @@
 - **Where do a failed worker's links come from?** A failed worker loses everything, so something has
   to outlast it. I made that the job board itself, which keeps the links and the last scores that it
   published. The board never fails.
+- **Does a round that starts over keep its masters?** They're appointed afresh, since one may be gone.
+  "One master for any given round" is taken to mean the one that scores the try that's published.
+- **Should a bad network end the run?** The board can't tell lost packets from a failed worker. At
+  `--loss 70` it soon drops them all, and exits with 1. It could wait longer, or let them join again.
 
 ## Rules that must always hold
 1. Every link counts exactly once in every round, whatever is lost, repeated or moved, and whichever

@@ -55,8 +55,8 @@ The board calls numbered steps (src/board.stet), and the workers do them (src/wo
 are in src/protocol.stet.
 
 1. **Even out.** If a worker has joined, those above an even share give their excess to those below.
-2. **Shed.** Half the workers send links to the other half wherever that leaves fewer mirrors. Then the
-   halves swap.
+2. **Shed.** Half the workers send links to the other half where there's room and that leaves fewer
+   mirrors. Then the halves swap.
 3. **Place.** Workers take turns to place waves of new and recovered links. Among workers with room, a
    link prefers one that holds both endpoints, then one that holds an endpoint that isn't popular, and
    then the lightest. So it's the popular endpoints that get mirrored.
@@ -75,14 +75,14 @@ The rules are numbered as in NOTES.md.
 
 | Rule | What's proved | Where the proof stops |
 |-|-|-|
-| 1: moves | No step of a worker loses or copies a link. Each one that it had or was sent is afterward with it or in its mail. A worker has a replica of just the endpoints of its links, with the right count and fit. | That the mail gets there, and that the workers undo an abandoned try, are only tested. |
-| 1: recovery | The agenda of each try at a round hands out every new link and every link of a dropped worker once, and no other. The ledger supplies them with the last published scores. A finished round records each link with the worker that reported gaining it, or else where it was. | That the workers report what they gained is only tested, beyond the checks below. |
-| 1: mail | A mailbox makes one batch of the mail for each other node, and offers it for sending until it's acknowledged or the step ends. It hands over each batch that it has filed for the previous step once, and forgets it. | That the board waits for every batch before the next step is only tested. |
-| 1, 2: scoring | A worker's partial scores have the points and the count of each link that it's given, once at each end. Adding one credits both to its own endpoint, and both totals are the same however the links are divided. | The scores and fits that go in, delivery to the master and the new score are checked in every round. |
+| 1: moves | No step of a worker loses or copies a link. Each one that it had or was sent is afterward with it or in its mail. A worker has a replica of just the endpoints of its links, with the right count and fit. Evening out and shedding pick only the giver's own links, and none twice. | That a step is given its mail, that its own is sent and gets there, and that the workers undo an abandoned try, are only tested. |
+| 1: recovery | The agenda of each try at a round hands out every new link and every link of a dropped worker once, and no other. The ledger supplies them with the last published scores. A finished round records each link with the worker that reported gaining it, or else where it was. | The order of the steps, and that the workers report what they gained, are only tested, beyond the checks below. |
+| 1: mail | A mailbox makes one batch of the mail for each other node, and offers it for sending until it's acknowledged or the step ends. It hands over each batch that it has filed for the previous step once, and forgets it. An acknowledgment names the step of the batch that it's for. A worker does no work for a repeated or stale call, and only says that it's done when no batch is left to send. | That the board waits for every batch before the next step is only tested. |
+| 1, 2: scoring | A worker's partial scores have the points and the count of each link that it's given, once at each end. Adding one credits both to its own endpoint, and both totals are the same however the links are divided. A worker mails the points of all its links, once, to the masters that its rosters name. | That its scores and rosters are up to date, that the mail arrives, and the new score are checked in every round. |
 | 3 | Going by what it knows, a placer picks a worker with room, and one that holds both endpoints if any with room does. It counts the link in that worker's load and at both endpoints, and changes nothing else. | That it's told the true loads and holders, and that the link then goes where it chose, are only tested. |
 | 4 | A roster has exactly the holders, links and fit that its home has on record. Its master is the holder with the most links, at least one, and then the lowest number. | That the record is up to date and reaches every holder is only tested. |
-| 5 | The limit leaves room for every link. A placer sends no worker more than it has room for. A taker offers no more room than it has, and no giver sends it more than it was offered. If all even out from the same loads, each gives just its excess, and nobody ends above an even share. | That the loads and offers they go by are the true ones is only tested. The limit itself is checked in every round. |
-| 6 | Both passes of shedding are on the agenda of every round that has links from an earlier one, unless mirrors are kept. A pass leaves at least one mirror fewer for each worker that moves anything, though they all choose at once. | It supposes that listed holders really hold their endpoints, that no link goes to a giver, and that the chosen moves are made. Those are only tested in a whole run, as is that shedding finds any moves at all. |
+| 5 | The limit is an even share plus the slack, and leaves room for every link. A placer sends no worker more than it has room for. A taker offers no more room than it has, and no giver sends it more than it was offered. If all even out from the same loads, each gives just its excess, and nobody ends above an even share. | That the loads and offers they go by are the true ones is only tested. The limit itself is checked in every round. |
+| 6 | Both passes of shedding are on the agenda of every round that has links from an earlier one, unless mirrors are kept. A pass leaves at least one mirror fewer for each worker that moves anything, though they all choose at once, each from its own rosters. | It supposes that listed holders really hold their endpoints, that no link goes to a giver, and that the chosen moves are made. Those are only tested in a whole run, as is that shedding finds any moves at all. |
 
 **Checked in every round,** by stopping the program. Claims keep each check in its function, and don't
 show that it always passes.
@@ -98,6 +98,8 @@ show that it always passes.
   They judge each pass of shedding by itself, in every round.
 - A worker is failed at each tick of a round. Stalled workers are seen to wake up and send stale links,
   scores and results, and the outcome is the same as if they never had.
-- The board's patience is tested to the tick. Scripts and the report are only tested too.
+- The board's patience is tested to the tick, with several workers falling silent at different times.
+- That every worker gets its turn to shed is tested for up to 17 workers.
+- Scripts and the report are only tested too.
 
 Four rounds of 3.3 million links on 16 workers, with a join and a crash, took a minute and 2.9 GB.
