@@ -30,12 +30,12 @@ for 2000 of them takes 8 million packets and 1 GB.
 
 ## Reading the output
 
-    round 4: 4 workers, 11555 links, 4986 endpoints, 2262 mirrors
+    round 4: 4 workers, 11555 links, 4986 endpoints, 2258 mirrors
       dropped  w2 fell silent while placing links, so the round started over
-      links    1587 placed, 2098 recovered, 228 moved
-      loads    w1=2891 w3=2887 w4=2893 w5=2884 (limit 3466)
-      traffic  1150 packets in 1309 ticks, 0 lost, 0 repeated
-      entries  8507 link, 20509 directory, 2262 partial, 2262 update, 8899 result
+      links    1587 placed, 2103 recovered, 227 moved
+      loads    w1=2898 w3=2891 w4=2886 w5=2880 (limit 3466)
+      traffic  1150 packets in 1296 ticks, 0 lost, 0 repeated
+      entries  8501 link, 20537 directory, 2258 partial, 2258 update, 8903 result
       scores   the same as a single machine's
         v1        1468765  915 links, master w5, 3 mirrors
 
@@ -72,6 +72,7 @@ the round starts over.
 The rules are numbered as in NOTES.md.
 
 **Proved.** Each proof is about one call or one step, and covers the calls that don't stop the program.
+That each step of a worker calls the right one of these functions is only tested.
 
 | Rule | What's proved | Where the proof stops |
 |-|-|-|
