@@ -1,32 +1,55 @@
 # Notes
 
 ## Open questions about the spec
-- **What is a score?** The spec only says that it's an integer. I chose a PageRank in whole points,
-  weighted by how well each seeker fits each vacancy.
-- **What is "room"?** The spec gives no capacity. A worker has room while it holds less than an even
-  share of all the links plus some slack, so there's always room somewhere and no link has to wait.
-- **Where do a failed worker's links come from?** A failed worker loses everything, so something has
-  to outlast it. I made that the job board itself, which keeps the links and the last scores that it
-  published. The board never fails.
-- **Does a round that starts over keep its masters?** They're appointed afresh, since one may be gone.
-  "One master for any given round" is taken to mean the one that scores the try that's published.
-- **Should a bad network end the run?** The board can't tell lost packets from a failed worker. At
-  `--loss 70` it soon drops them all, and exits with 1. It could wait longer, or let them join again.
+None.
 
 ## Rules that must always hold
-1. Every link counts exactly once in every round, whatever is lost, repeated or moved, and whichever
-   machines join or fail.
-2. Every score is exactly what a single machine would have worked out.
+1. Every link counts exactly once in every round, at its latest fit, and a removed link never counts
+   again unless it's linked again. That holds whatever is lost, repeated or moved, and whichever
+   workers join, fail or wake up.
+2. Every score is exactly what a single machine would have worked out, after any changes.
 3. A new link goes to a worker with room that already holds both of its endpoints, if there is one.
-4. Each endpoint has exactly one master in a round, and that master holds one of its links.
-5. No worker scores a round with more links than it has room for.
+4. Each endpoint has exactly one master in a round, and that master still holds one of its links.
+5. No worker scores a round with more links than the limit, however far that falls.
 6. Moving links to shed mirrors never leaves more mirrors than there were.
 
 ## Other rules that a user would notice
+
+### Decided by the owner
+- A score is a PageRank in whole points, weighted by how well each seeker fits each vacancy.
+- A worker has room while it holds less than an even share of all the links plus some slack, so
+  there's always room somewhere and no link has to wait.
+- A failed worker loses everything. Its links come back from the job board, which keeps the links and
+  the last scores that it published, and never fails.
+- A round that starts over appoints its masters afresh. "One master for any given round" means the one
+  that scores the try that's published.
+- A bad network can end the run, since the board can't tell lost packets from a failed worker. At
+  `--loss 70` it soon drops them all, and exits with 1.
+- A join's traffic, the uncapped number of workers and the splitting of room for shedding are accepted.
+
+### Links that end and change
+- Lines apply in order, to generated links too. A removed pair or a closed number can be linked again.
+- It's a mistake to unlink or refit a pair that isn't linked at that line, to give a range that runs
+  backward or mixes kinds, or to close what has no link at all.
+- Only the difference between two rounds counts. A pair that's linked in both is the same link, stays on
+  its worker unless another rule moves it, and is refitted if its fit differs. One that's linked only in
+  the earlier round is removed, and one that comes and goes between them leaves no trace.
+- New links are placed in the order of the lines that last linked them. A refit doesn't change that.
+- An endpoint with no links is absent from a round, and starts again at 10000 if it returns. One that has
+  links in two rounds running keeps its score, even if they're all different. Every link may be removed.
+- Each removed or refitted link is one link entry for its worker, and takes effect before any link is
+  moved or placed. A dropped worker's removed links aren't recovered, and its refitted ones count as
+  both refitted and recovered.
+- A worker that's left above the limit gives exactly its excess to workers with room, even with
+  `--keep-mirrors`. Such workers take turns, lowest number first. Each picks one link at a time, the one
+  that adds the fewest mirrors, which isn't always the best set. After a join, evening out does this job.
+- The `changes` line is printed only in a round with a removed or refitted link.
+
+### The rest
 - The whole script is read first, so a mistake in it stops the run before any round. It has to end
   with a `round`, unless it's empty.
-- A seeker and a vacancy can be linked only once, and a link is never removed.
-- Generated seekers are numbered after the highest seeker so far.
+- A seeker and a vacancy have at most one link at a time.
+- Generated seekers are numbered after the highest seeker that was ever linked.
 - A script can fail or stall each worker only once. A tick that's past the end of the next round falls
   in a later one, or never comes.
 - The board calls the workers at least every 20 ticks, and drops one at the first call that's due after
