@@ -21,6 +21,7 @@ data Options {
   seed: Int = 1,           // the seed of every random choice
   top: Size = 3,           // list the N highest scores of each round
   all: Bool,               // list every score
+  brief: Bool,             // leave out the traffic and entries lines
 }
 
 Options is cli.Cli { script as "SCRIPT" }
@@ -61,7 +62,7 @@ fn run_round(edit cluster: Cluster, edit reference: SingleMachine, options: Opti
   ledger = cluster.board.ledger
   if ledger.scores() != reference.scores { panic("the scores differ from a single machine's") }
   top = if options.all { ledger.results.size } else { options.top }
-  io.write_stdout(report.describe(round, ledger, top))
+  io.write_stdout(report.describe(round, ledger, top, options.brief))
 }
 
 fn report_error(exit_code: u8, message: Str) -> u8 {

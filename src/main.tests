@@ -43,6 +43,16 @@ test "--all lists every score" with scenarios {
   })
 }
 
+test "--brief leaves out the traffic and entries lines, and nothing else" with scenarios {
+  with_tool(() => {
+    input = "{tiny}fail w1\nround\n"
+    full = run_command("-", input).stdout
+    kept = full.lines().filter(line => line.words().first() is not some("traffic" | "entries"))
+    expect kept.size == full.lines().size - 6
+    expect run_command("- --brief", input).stdout.lines() == kept
+  })
+}
+
 test "equal scores are listed vacancies first, and then by number" with scenarios {
   with_tool(() => {
     input = "link s2 v2 5\nlink s1 v1 5\nround\n"

@@ -4,11 +4,10 @@ import ./ledger { Ledger }
 import ./protocol { Task }
 
 // Lists the `top` highest scores, which the caller has compared with a single machine's.
-pub fn describe(round: Round, ledger: Ledger, top: Size) -> Text {
-  lines = dropped_lines(round)
-    + link_lines(round, ledger)
-    + traffic_lines(round)
-    + score_lines(ledger, top)
+pub fn describe(round: Round, ledger: Ledger, top: Size, is_brief: Bool) -> Text {
+  var lines = dropped_lines(round) + link_lines(round, ledger)
+  if not is_brief { lines += traffic_lines(round) }
+  lines += score_lines(ledger, top)
   "{headline(round, ledger)}\n{lines.join("\n")}\n"
 }
 
