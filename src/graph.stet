@@ -9,7 +9,19 @@ pub type Endpoint = seeker(Id) | vacancy(Id)
 
 pub data Link { seeker: Id, vacancy: Id, fit: Fit }
 
+// What a link is known by, whatever its fit.
+pub data Pair { seeker: Id, vacancy: Id }
+
+// Sets the fit of a pair's link, or removes the link if there's no fit.
+pub data Amendment { pair: Pair, fit: Fit? }
+
+// How a link differs from the round before. It was removed if it's now none, and otherwise
+// refitted.
+pub data Revision { was: Link, now: Link? }
+
 pub type Scores = Map<Endpoint, Int>
+
+pub fn Link.pair(self) -> Pair { Pair { seeker: @seeker, vacancy: @vacancy } }
 
 pub fn Link.ends(self) -> [Endpoint; 2] { [:seeker(@seeker), :vacancy(@vacancy)] }
 

@@ -1,6 +1,6 @@
 // What the board keeps from round to round: its links, where each one lives, and the scores that it
-// last published. Only a finished round changes those.
-import ./graph { Endpoint, Link, Scores }
+// last published. Only a finished round moves a link or changes a score.
+import ./graph { Amendment, Endpoint, Fit, Link, Pair, Revision, Scores }
 import ./mailbox { Letter }
 import ./plan { WorkerId }
 import ./protocol { Entry, Verdict }
@@ -61,27 +61,91 @@ pub fn Reports.read(edit self, letter: Letter) {
   }
 }
 
-// How many links got a worker in a round.
+// How many links got a worker in a round, and how many of the round before were revised.
 pub data Changes {
   placed: Int = 0,     // They were new.
   recovered: Int = 0,  // Their worker had been dropped.
   moved: Int = 0,      // They came from another worker.
+  removed: Int = 0,
+  refitted: Int = 0,
 }
 
 pub type Ledger {
   pub readonly owners: Map<Link, WorkerId> = Map(),
   pub readonly results: Map<Endpoint, Result> = Map(),
+  // What the round under way has to tell each link's worker.
+  pub readonly revisions: List<(WorkerId, Revision)> = [],
   arrivals: List<Link> = [],
+  // The last word on each pair that's been amended since a round.
+  amended: Map<Pair, Fit?> = Map(),
 }
 
 pub fn Ledger.new() -> Ledger { Ledger {} }
 
-// The caller makes sure that a seeker and a vacancy are only linked once.
+// The caller makes sure that the pair isn't linked at the moment.
 pub fn Ledger.add(edit self, link: Link) {
-  claim identical(self, Ledger { ..old self, arrivals: @arrivals })
+  claim identical(self, Ledger { ..old self, arrivals: @arrivals, amended: @amended })
     and @arrivals == old @arrivals + [link]
 
+  // It overrides an earlier removal of the pair, and of no other.
+  claim every pair: Pair {
+    @amended.get(pair)
+      == if pair == link.pair() and (old @amended).has(pair) {
+        some(some(link.fit))
+      } else {
+        (old @amended).get(pair)
+      }
+  }
+
   @arrivals.push(link)
+  if edit @amended.get(link.pair()) is some(fit) { fit = link.fit }
+}
+
+// The caller makes sure that the pair is linked at the moment.
+pub fn Ledger.amend(edit self, amendment: Amendment) {
+  claim identical(self, Ledger { ..old self, amended: @amended })
+  claim every pair: Pair {
+    @amended.get(pair)
+      == if pair == amendment.pair { some(amendment.fit) } else { (old @amended).get(pair) }
+  }
+
+  @amended[amendment.pair] = amendment.fit
+}
+
+// What the amendments make of a link.
+fn Ledger.latest(self, link: Link) -> Link? {
+  fit = @amended.get(link.pair()) else return link
+  Link { ..link, fit: try fit }
+}
+
+// Applies the amendments, once before each round. The links keep their order, so what follows
+// depends only on how they differ from the last round's, and not on how that came about.
+pub fn Ledger.settle(edit self) {
+  if @amended.is_empty() { return }
+  var owners = Map<Link, WorkerId>()
+  for was, owner in @owners {
+    now = @latest(was)
+    if now is some(link) { owners[link] = owner }
+    if now != was { @revisions.push((owner, Revision { was, now })) }
+  }
+
+  @owners = owners
+  @arrivals = @new_links()
+  @amended.clear()
+}
+
+// An amended pair may have arrived several times, and then it's the last that counts. It isn't new
+// at all if it still has a worker from the last round.
+fn Ledger.new_links(self) -> List<Link> {
+  var links = List<Link>(), seen = Set<Link>()
+  for arrival in reverse @arrivals {
+    link = @latest(arrival) else continue
+    if not @amended.has(link.pair()) or (not @owners.has(link) and seen.add(link)) {
+      links.push(link)
+    }
+  }
+
+  links.reversed()
 }
 
 pub fn Ledger.link_count(self) -> Size { @owners.size + @arrivals.size }
@@ -137,6 +201,7 @@ pub fn Ledger.commit(edit self, take reports: Reports, members: [WorkerId]) -> C
   }
 
   claim @arrivals.is_empty() and identical(@results, (old reports).results)
+  claim @revisions.is_empty()
 
   // These hold because they're checked below. No link is forgotten, invented or left on a worker
   // that's gone, and the masters counted each at both ends.
@@ -150,7 +215,8 @@ pub fn Ledger.commit(edit self, take reports: Reports, members: [WorkerId]) -> C
   if counted != 2 * links { panic("the links weren't each counted once at both ends") }
 
   present = Set.of(members)
-  var changes = Changes {}
+  removed = @revisions.count(((_, revision)) => revision.now is none)
+  var changes = Changes { removed, refitted: @revisions.size - removed }
   for link, worker in reports.receipts {
     match @owners.put(link, worker) {
       none => changes.placed += 1
@@ -163,6 +229,7 @@ pub fn Ledger.commit(edit self, take reports: Reports, members: [WorkerId]) -> C
   if @owners.size != links { panic("a worker has a link that never arrived") }
   if not @owners.all((_, owner) => present.has(owner)) { panic("a link wasn't recovered") }
   @arrivals.clear()
+  @revisions.clear()
   @results = take reports.results
   changes
 }
