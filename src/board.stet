@@ -1,11 +1,11 @@
 // The job board, which calls the steps of each round and publishes its scores. It doesn't decide
 // where a link goes, who is a master or what a score is.
-import ./graph { Link }
+import ./graph { Amendment, Link }
 import ./ledger { Changes, Ledger, Reports }
 import ./mailbox { Mail, Mailbox }
 import ./network
 import ./plan { Plan, WorkerId }
-import ./protocol { Packet, Task, board_address }
+import ./protocol { Entry, Packet, Task, board_address }
 import ./shard { Parcel }
 import ./shedding { Pass }
 
@@ -62,6 +62,12 @@ pub fn Board.add_link(edit self, link: Link) {
   @ledger.add(link)
 }
 
+pub fn Board.amend(edit self, amendment: Amendment) {
+  require @attempt is none
+
+  @ledger.amend(amendment)
+}
+
 pub fn Board.admit(edit self, worker: WorkerId) {
   require @attempt is none
 
@@ -73,6 +79,7 @@ pub fn Board.admit(edit self, worker: WorkerId) {
 pub fn Board.start_round(edit self, now: Int) -> List<Packet> {
   @round += 1
   @outcome = none
+  @ledger.settle()
   @silences = Map.of(@members, worker => (worker, Silence { since: now }))
   @start_attempt(now)
 }
@@ -122,8 +129,8 @@ fn Board.start_attempt(edit self, now: Int) -> List<Packet> {
   @start_step(now)
 }
 
-// The steps of one round. Links move before new ones are placed, so a new link is first scored
-// where it was put.
+// The steps of one round. Links are revised before any moves. They move before new ones are placed,
+// so a new link is first scored where it was put.
 fn Board.agenda(self, plan: Plan) -> List<Order> {
   // Each link that needs a worker is handed out once, and no other is.
   claim every link: Link { handed_out(result, link) == @ledger.waiting(@members, link) }
@@ -136,7 +143,8 @@ fn Board.agenda(self, plan: Plan) -> List<Order> {
   claim count_steps(result, :balance) == Int(not @newcomers.is_empty())
   claim count_steps(result, :gather) == 1 and count_steps(result, :apply) == 1
 
-  var orders = steps([:begin(plan)])
+  var orders: List<Order> = [Order { task: :begin(plan), mail: @mail_revisions() }]
+  if not @ledger.revisions.is_empty() { orders += steps([:announce, :appoint]) }
   if not @newcomers.is_empty() { orders += steps([:share_loads, :balance, :announce]) }
 
   if @policy.sheds_mirrors and not @ledger.owners.is_empty() {
@@ -160,6 +168,26 @@ fn steps(tasks: [Task]) -> List<Order> {
   claim every task: Task { count_steps(result, task) == tasks.count_of(task) }
 
   tasks.map(task => Order { task })
+}
+
+// Every try sends these again, since the workers undo a try that's abandoned.
+fn Board.mail_revisions(self) -> Mail {
+  claim every link: Link { result.copies(link) == 0 }
+
+  // Each member is sent the revisions of its own links, once each, and nothing else.
+  claim every to: WorkerId {
+    result.to(to) == @ledger.revisions
+      .filter(news => news.0 == to and @members.has(to))
+      .map(news => Entry.revision(news.1))
+  }
+
+  present = Set.of(@members)
+  var mail = Mail()
+  for (owner, revision) in @ledger.revisions {
+    if present.has(owner) { mail.post(owner, :revision(revision)) }
+  }
+
+  mail
 }
 
 fn shedding_steps(pass: Pass) -> List<Order> {

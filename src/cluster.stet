@@ -1,7 +1,7 @@
 // Runs the board and the workers on the simulated network. Nodes affect each other only by packets.
 import random
 import ./board { Board, Outcome, Policy }
-import ./graph { Link }
+import ./graph { Amendment, Link }
 import ./network { Faults, Network, Traffic }
 import ./plan { WorkerId }
 import ./protocol { Packet, board_address }
@@ -40,6 +40,8 @@ pub fn Cluster.new(setup: Setup) -> Cluster {
 }
 
 pub fn Cluster.add_link(edit self, link: Link) { @board.add_link(link) }
+
+pub fn Cluster.amend(edit self, amendment: Amendment) { @board.amend(amendment) }
 
 // Adds an empty worker, which takes the next number.
 pub fn Cluster.join(edit self) {

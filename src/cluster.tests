@@ -1,5 +1,5 @@
 import ./generate
-import ./graph { Endpoint, Scores }
+import ./graph { Endpoint, Fit, Pair, Scores }
 import ./ledger
 import ./protocol { Entry, Task }
 import ./single_machine
@@ -94,6 +94,19 @@ fn Trial.add(edit self, link: Link) {
   @cluster.add_link(link)
 }
 
+// Does nothing unless the pair is linked.
+fn Trial.amend(edit self, seeker: Int, vacancy: Int, fit: Fit?) {
+  pair = Pair { seeker, vacancy }
+  at = @links.find_where(known => known.pair() == pair) else return
+  if fit is some(latest) { @links[at].fit = latest } else { @links.remove(at) }
+  @cluster.amend(Amendment { pair, fit })
+}
+
+// Gives the fit to each link that's chosen, or removes it.
+fn Trial.amend_where(edit self, fit: Fit?, is_chosen: fn(Link) -> Bool) {
+  for link in @links.filter(is_chosen) { @amend(link.seeker, link.vacancy, fit) }
+}
+
 fn Trial.generate(edit self, seekers: Int, vacancies: Int) {
   var rng = random.new(@links.size)
   for link in generate.links(edit rng, 100 + @links.size, seekers, vacancies) { @add(link) }
@@ -119,7 +132,8 @@ fn Trial.mirrors_reported(self) -> Int {
 fn Trial.round(edit self) -> ignorable Round {
   members_before = @cluster.board.outcome?.plan.members
   mirrors_before = @mirrors_reported()
-  placed_before = @cluster.board.ledger.owners.size
+  before = Map.of_pairs(@cluster.board.ledger.owners.map((link, id) => (link.pair(), (link, id))))
+  placed_before = @links.count(link => before.has(link.pair()))
   var witness = Witness { step: @witness.step }
   round = @cluster.run_watched_round((cluster, packet) => witness.watch(cluster, packet))
   @witness = witness
@@ -129,8 +143,9 @@ fn Trial.round(edit self) -> ignorable Round {
 
   @scores = single_machine.score_round(@links, @scores)
   expect @cluster.board.ledger.scores() == @scores
-  @expect_preferred_workers(placed_before, round.outcome.plan.limit)
-  if members_before == round.outcome.plan.members and placed_before == @links.size {
+  @expect_changes(before, round.outcome)
+  @expect_preferred_workers(before, round.outcome.plan.limit)
+  if members_before == round.outcome.plan.members and before.size == placed_before == @links.size {
     // Only shedding has happened, so if any link has moved, there are fewer mirrors.
     expect @mirrors_reported() <= mirrors_before - min(round.outcome.changes.moved, 1)
   }
@@ -141,6 +156,29 @@ fn Trial.round(edit self) -> ignorable Round {
   }
 
   round
+}
+
+// Each pair's link and worker, as the last round left them.
+type Before = Map<Pair, (Link, WorkerId)>
+
+fn Trial.expect_changes(self, before: Before, outcome: Outcome) {
+  var expected = ledger.Changes { removed: before.size }
+  for link in @links {
+    (was, owner) = before.get(link.pair()) else {
+      expected.placed += 1
+      continue
+    }
+
+    expected.removed -= 1
+    if was.fit != link.fit { expected.refitted += 1 }
+    if not outcome.plan.members.has(owner) {
+      expected.recovered += 1
+    } else if @cluster.board.ledger.owners[link] != owner {
+      expected.moved += 1
+    }
+  }
+
+  expect outcome.changes == expected
 }
 
 fn Trial.expect_each_link_on_one_worker(self, limit: Int) {
@@ -157,13 +195,13 @@ fn Trial.expect_each_link_on_one_worker(self, limit: Int) {
 
 // Nothing moves after the new links are placed, so each one found the earlier ones where they are
 // now.
-fn Trial.expect_preferred_workers(self, first_new: Int, limit: Int) {
+fn Trial.expect_preferred_workers(self, before: Before, limit: Int) {
   var loads = Map.of(@cluster.board.members, id => (id, 0)), held = Set<(WorkerId, Endpoint)>()
-  for at, link in @links {
+  for link in @links.sorted_by(link => not before.has(link.pair())) {
     owner = @cluster.board.ledger.owners[link]
     best =
       loads.keys().filter(id => loads[id] < limit and link.ends().all(end => held.has((id, end))))
-    if at >= first_new { expect best.is_empty() or best.has(owner) }
+    if not before.has(link.pair()) { expect best.is_empty() or best.has(owner) }
     loads[owner] += 1
     for end in link.ends() { held.add((owner, end)) }
   }
@@ -182,7 +220,7 @@ fn Trial.expect_one_master_each(self) {
 
 type Few = Int where 0 <= it <= 4
 type Loss = Int where 0 <= it <= 40
-type Event = link(Few, Few, graph.Fit) | crowd(Few) | join | outage(Few, Mishap, u8) | round
+type Event = link(Few, Few, Fit) | crowd(Few) | join | outage(Few, Mishap, u8) | round
 
 test "the rules hold in every round, whatever the network and the machines do" (
   events: List<Event>,
@@ -504,4 +542,64 @@ test "the rules hold when a terrible network gets healthy workers dropped" {
   }
 
   expect dropped > 0
+}
+
+test "a revision costs one link entry, and the other links stay where they are" {
+  var run = trial(3, slack: 100, sheds_mirrors: false)
+  run.generate(30, 8)
+  run.round()
+  run.amend_where(none, link => link.seeker == 101)
+  run.amend_where(1, link => link.seeker == 102)
+  round = run.round()
+  changes = round.outcome.changes
+  expect changes.removed > 0 and changes.refitted > 0 and changes.moved == 0
+  expect round.traffic.links == changes.removed + changes.refitted
+}
+
+test "a master that loses its last link of an endpoint is replaced" {
+  var run = trial(3, slack: 100, sheds_mirrors: false)
+  run.generate(30, 8)
+  run.round()
+  master = run.cluster.board.ledger.results[:vacancy(1)].master
+  held = run.work(master).shard.links
+  run.amend_where(none, link => link.vacancy == 1 and held.has(link))
+  run.round()
+  expect run.cluster.board.ledger.results[:vacancy(1)].master != master
+  expect not run.holders(:vacancy(1)).has(master)
+}
+
+test "room that a removal frees is used in the same round" {
+  var run = trial(2, slack: 0, sheds_mirrors: false)
+  for id in 1..=4 { run.add(Link { seeker: id, vacancy: id, fit: 5 }) }
+  run.round()
+  run.amend(2, 2, none)
+  run.add(Link { seeker: 5, vacancy: 5, fit: 5 })
+  expect run.round().outcome.changes == ledger.Changes { placed: 1, removed: 1 }
+}
+
+test "changes that cancel out leave no trace, even in the traffic" {
+  var plain = trial(3, Faults { loss: 10, repeats: 10 })
+  plain.generate(20, 6)
+  plain.round()
+  var busy = copy plain
+  busy.add(Link { seeker: 1, vacancy: 1, fit: 5 })
+  for link in plain.links.reversed() {
+    busy.amend(link.seeker, link.vacancy, none)
+    busy.add(Link { ..link, fit: 1 })
+    busy.amend(link.seeker, link.vacancy, link.fit)
+  }
+
+  for id in 2..=5 {
+    plain.add(Link { seeker: id, vacancy: 1, fit: 7 })
+    busy.add(Link { seeker: id, vacancy: 1, fit: 7 })
+  }
+
+  busy.amend(1, 1, none)
+  expect busy.round() == plain.round()
+
+  // The order of the records decides where these are recovered to.
+  plain.cluster.schedule(Outage { worker: 2, mishap: :crash })
+  busy.cluster.schedule(Outage { worker: 2, mishap: :crash })
+  expect busy.round() == plain.round()
+  expect busy.cluster.board.ledger == plain.cluster.board.ledger
 }

@@ -36,6 +36,7 @@ pub fn Directory.record(edit self, endpoint: Endpoint, worker: WorkerId, holding
   edit holders = @holders.get_or_insert(endpoint, [])
   holders.retain(holder => holder.worker != worker)
   if holding.links > 0 { holders.push(Holder { worker, holding }) }
+  if holders.is_empty() { @holders.swap_remove(endpoint) }
   @changed.add(endpoint)
 }
 

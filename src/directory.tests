@@ -20,3 +20,10 @@ test "a master that gives up its last link is replaced, and that is reported onc
     == [(popular, Roster { master: 2, holders: [2], links: 1, fit: 7 })]
   expect directory.take_changes().is_empty()
 }
+
+test "an endpoint that nobody holds any more is forgotten" {
+  var directory = Directory()
+  directory.record(popular, 1, Holding { links: 5, fit: 50 })
+  directory.record(popular, 1, Holding {})
+  expect directory.take_changes().is_empty() and directory.holders.is_empty()
+}

@@ -29,6 +29,9 @@ pub spec fn Link.touches(self, endpoint: Endpoint) -> Bool {
   endpoint == :seeker(@seeker) or endpoint == :vacancy(@vacancy)
 }
 
+// This is -1 for the link that it ends, 1 for the one that takes its place, and 0 for any other.
+pub spec fn Revision.effect_on(self, link: Link) -> Int { Int(@now == link) - Int(@was == link) }
+
 // The name that scripts and reports use, such as s12 or v3.
 pub fn Endpoint.label(self) -> Text {
   match self {

@@ -27,7 +27,7 @@ pub data Traffic {
 
 fn Traffic.count(edit self, entry: Entry) {
   match entry {
-    :arrival(_) | :link(_) => @links += 1
+    :arrival(_) | :link(_) | :revision(_) => @links += 1
     :lookup(_) | :found(_, _) | :load(_) | :room(_) | :holding(_, _) | :roster(_, _) =>
       @directory += 1
     :partial(_, _) => @partials += 1

@@ -5,7 +5,7 @@
 // it has something for. It's `busy` until those are acknowledged, and then `done`. When every
 // worker is done, the board starts the next step.
 import ./directory { Roster }
-import ./graph { Endpoint, Link }
+import ./graph { Endpoint, Link, Revision }
 import ./plan { Plan, WorkerId }
 import ./scoring { Partial }
 import ./shard { Holding, Parcel }
@@ -17,7 +17,7 @@ pub type Address = Int
 pub const board_address = 0
 
 pub type Task =
-  | begin(Plan)
+  | begin(Plan)       // The board also tells each worker which of its links have been revised.
   | share_loads       // Workers tell each other how many links they hold.
   | balance           // Those above an even share send their excess to those below it.
   | offer_room(Pass)  // The takers of a pass offer their room to the givers.
@@ -39,6 +39,7 @@ pub data Verdict { score: Int, links: Int, mirrors: Int }
 pub type Entry =
   | arrival(Parcel)  // a link to place
   | link(Parcel)     // a link to keep
+  | revision(Revision)
   | lookup(Endpoint)
   | found(Endpoint, Roster)
   | load(Int)
@@ -53,6 +54,12 @@ pub type Entry =
 // How many times a link is among these entries, to be placed or to be kept.
 pub spec fn copies_in(entries: [Entry], link: Link) -> Int {
   entries.count(entry => entry is :arrival(parcel) | :link(parcel) and parcel.link == link)
+}
+
+// How many times these entries refit a link into this one, less how many remove it or refit it
+// away.
+pub spec fn revised_in(entries: [Entry], link: Link) -> Int {
+  entries.sum(entry => if entry is :revision(revision) { revision.effect_on(link) } else { 0 })
 }
 
 // How much room these entries offer.

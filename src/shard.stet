@@ -1,5 +1,5 @@
 // The links that live on one worker, and its replica of each endpoint that they touch.
-import ./graph { Endpoint, Fit, Link }
+import ./graph { Endpoint, Fit, Link, Revision }
 
 // A link on its way to a worker, with the latest scores of its endpoints. Since the scores travel
 // with it, any holder of an endpoint can take over as its master with no handover.
@@ -139,6 +139,16 @@ fn count_out(edit replicas: Replicas, end: Endpoint, fit: Fit) {
   holding.links -= 1
   holding.fit -= fit
   if holding.links == 0 { replicas.swap_remove(end) }
+}
+
+pub fn Shard.revise(edit self, revision: Revision) {
+  // The link as it was is gone, any that takes its place is here, and no other comes or goes.
+  claim every link: Link {
+    Int(@links.has(link)) == Int((old @links).has(link)) + revision.effect_on(link)
+  }
+
+  parcel = @remove(revision.was)
+  if revision.now is some(link) { @add(Parcel { ..parcel, link }) }
 }
 
 pub fn Shard.set_score(edit self, endpoint: Endpoint, score: Int) {

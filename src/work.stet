@@ -6,7 +6,7 @@ import ./graph { Endpoint, Link }
 import ./mailbox { Letter, Mail }
 import ./placement { Load, Placer, room_on }
 import ./plan { Plan, WorkerId }
-import ./protocol { Address, Task, Verdict, board_address, copies_in, points_in }
+import ./protocol { Address, Task, Verdict, board_address, copies_in, points_in, revised_in }
 import ./scoring { Partials, Standing, Standings }
 import ./shard { Parcel, Shard }
 import ./shedding { Pass }
@@ -36,14 +36,16 @@ spec fn Work.copies(self, link: Link) -> Int {
   Int(@shard.links.has(link)) + @wave.count(parcel => parcel.link == link)
 }
 
+// How many times some mail brings a link, less how many times it removes or refits it.
 spec fn copies_received(letters: [Letter], link: Link) -> Int {
-  letters.sum(letter => copies_in(letter.batch.value, link))
+  letters.sum(letter => copies_in(letter.batch.value, link) + revised_in(letter.batch.value, link))
 }
 
 pub fn Work.new(id: WorkerId, plan: Plan) -> Work { Work { id, plan } }
 
 pub fn Work.perform(edit self, task: Task, letters: [Letter]) -> Mail {
-  // No step loses or copies a link. One that was here or came by mail is here or in the new mail.
+  // No step loses or copies a link. One that was here or came by mail is here or in the new mail,
+  // unless the board has removed it. One that's refitted is there at its new fit alone.
   claim every link: Link {
     @copies(link) + result.copies(link) == (old self).copies(link) + copies_received(letters, link)
   }
@@ -86,6 +88,7 @@ fn Work.read(edit self, letters: [Letter]) -> Input {
           == (old self).copies(link)
             + copies_received(letters[..letters_read], link)
             + copies_in(letter.batch.value[..entries_read], link)
+            + revised_in(letter.batch.value[..entries_read], link)
       }
 
       match entry {
@@ -94,6 +97,7 @@ fn Work.read(edit self, letters: [Letter]) -> Input {
           @shard.add(parcel)
           @gained.add(parcel.link)
         }
+        :revision(revision) => @shard.revise(revision)
         :holding(endpoint, holding) => @directory.record(endpoint, letter.from, holding)
         :roster(endpoint, roster) => @rosters[endpoint] = roster
         :score(endpoint, score) => @shard.set_score(endpoint, score)
