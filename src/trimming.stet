@@ -1,0 +1,110 @@
+// Decides which links a worker gives away when the limit has fallen below its load.
+//
+// It picks one link at a time: the one that adds the fewest mirrors, given those picked before.
+import ./balance { Move, Offer, are_moves_of, offered_by, sent_to }
+import ./graph { Endpoint, Link }
+import ./plan { WorkerId }
+import ./shedding { Rosters }
+
+// Where an endpoint is held, which links it had on the giver, and how many of those are left.
+data Spread { holders: Set<WorkerId>, links: List<Link> = [], left: Int = 0 }
+
+// The mirrors that a move adds, and then how far it leaves the giver from giving up a replica.
+type Cost = (Int, Int)
+
+data Candidate { move: Move, cost: Cost }
+
+fn is_cheaper(a: Candidate, b: Candidate) -> Bool { a.cost < b.cost }
+
+// A giver's picture of things, as they'll be after the moves that it has chosen so far.
+type Outlook {
+  staying: Set<Link>,
+  room: Map<WorkerId, Int>,  // Only the takers that still have some.
+  spreads: Map<Endpoint, Spread>,
+  // Each link that's staying is in here, with no more mirrors than it would now add.
+  queue: Heap<Candidate> = Heap(),
+}
+
+pub fn moves(links: [Link], rosters: Rosters, offers: [Offer], excess: Size) -> List<Move> {
+  // Exactly the excess leaves, and no taker is sent more than it has room for.
+  claim are_moves_of(result, links) and result.size == excess
+  claim every worker: WorkerId { sent_to(result, worker) <= offered_by(offers, worker) }
+
+  var outlook = Outlook {
+    staying: Set.of(links),
+    room: Map.of(offers.filter(offer => offer.room > 0), offer => (offer.worker, offer.room)),
+    spreads: spreads_of(links, rosters),
+  }
+
+  var chosen = List<Move>()
+  for link in links { outlook.enqueue(link) }
+  while chosen.size < excess {
+    move = outlook.cheapest()
+    outlook.send(move)
+    chosen.push(move)
+  }
+
+  chosen
+}
+
+fn spreads_of(links: [Link], rosters: Rosters) -> Map<Endpoint, Spread> {
+  var spreads = Map<Endpoint, Spread>()
+  for link in links {
+    for end in link.ends() {
+      edit spread =
+        spreads.get_or_insert_by(end, () => Spread { holders: Set.of(rosters[end].holders) })
+      spread.links.push(link)
+      spread.left += 1
+    }
+  }
+
+  spreads
+}
+
+// A link would go to the taker that holds more of its endpoints, and then to the one with the most
+// room. Returns none if all the room is used.
+fn Outlook.candidate(self, link: Link) -> Candidate? {
+  (seeker, vacancy) = (@spreads[:seeker(link.seeker)], @spreads[:vacancy(link.vacancy)])
+  (added, _, to) = try @room
+    .map((taker, room) => {
+      (Int(not seeker.holders.has(taker)) + Int(not vacancy.holders.has(taker)), -room, taker)
+    })
+    .min()
+  freed = Int(seeker.left == 1) + Int(vacancy.left == 1)
+  Candidate { move: Move { link, to }, cost: (added - freed, seeker.left + vacancy.left) }
+}
+
+fn Outlook.enqueue(edit self, link: Link) {
+  if @candidate(link) is some(candidate) { @queue.push(candidate, is_cheaper) }
+}
+
+fn Outlook.cheapest(edit self) -> Move {
+  loop {
+    queued = @queue.pop(is_cheaper) else panic("the excess is no more than the load")
+    if not @staying.has(queued.move.link) { continue }
+
+    // The taker that made it cheap may have filled up since.
+    current = @candidate(queued.move.link) else panic("the limit leaves room for every link")
+    if not is_cheaper(queued, current) { return current.move }
+    @queue.push(current, is_cheaper)
+  }
+}
+
+fn Outlook.send(edit self, move: Move) {
+  @staying.swap_remove(move.link)
+  @room[move.to] -= 1
+  if @room[move.to] == 0 { @room.swap_remove(move.to) }
+  for end in move.link.ends() { @spreads[end].left -= 1 }
+  for end in move.link.ends() { @bring(end, move.to) }
+}
+
+// An endpoint's other links add fewer mirrors once it has a new holder, or only one link left.
+// Short of that they're only priced again each time half are gone, or a popular one would take
+// quadratic time.
+fn Outlook.bring(edit self, end: Endpoint, to: WorkerId) {
+  edit spread = @spreads[end]
+  if spread.holders.add(to) or 2 * spread.left <= spread.links.size {
+    spread.links.retain(link => @staying.has(link))
+    for link in copy spread.links { @enqueue(link) }
+  }
+}
