@@ -145,7 +145,13 @@ fn Board.agenda(self, plan: Plan) -> List<Order> {
 
   var orders: List<Order> = [Order { task: :begin(plan), mail: @mail_revisions() }]
   if not @ledger.revisions.is_empty() { orders += steps([:announce, :appoint]) }
-  if not @newcomers.is_empty() { orders += steps([:share_loads, :balance, :announce]) }
+
+  // Evening out leaves nobody above an even share, which is within the limit.
+  orders += if @newcomers.is_empty() {
+    trimming_steps(@ledger.loads(@members), plan.limit)
+  } else {
+    steps([:share_loads, :balance, :announce])
+  }
 
   if @policy.sheds_mirrors and not @ledger.owners.is_empty() {
     orders += shedding_steps(:first) + shedding_steps(:second)
@@ -188,6 +194,17 @@ fn Board.mail_revisions(self) -> Mail {
   }
 
   mail
+}
+
+// The workers above the limit take turns, so each can choose from all the room that's left.
+fn trimming_steps(loads: Map<WorkerId, Int>, limit: Int) -> List<Order> {
+  var tasks = List<Task>()
+  for worker, load in loads {
+    if load > limit { tasks += [:relieve(worker), :trim(worker)] }
+  }
+
+  if not tasks.is_empty() { tasks.push(:announce) }
+  steps(tasks)
 }
 
 fn shedding_steps(pass: Pass) -> List<Order> {

@@ -1,6 +1,7 @@
 import ./generate
 import ./graph { Endpoint, Fit, Pair, Scores }
 import ./ledger
+import ./plan { Plan }
 import ./protocol { Entry, Task }
 import ./single_machine
 import ./work
@@ -145,6 +146,10 @@ fn Trial.round(edit self) -> ignorable Round {
   expect @cluster.board.ledger.scores() == @scores
   @expect_changes(before, round.outcome)
   @expect_preferred_workers(before, round.outcome.plan.limit)
+  if not @sheds_mirrors and round.outcome.plan.members.all(id => members_before?.has(id) == true) {
+    expect round.outcome.changes.moved == @excess(before, round.outcome.plan)
+  }
+
   if members_before == round.outcome.plan.members and before.size == placed_before == @links.size {
     // Only shedding has happened, so if any link has moved, there are fewer mirrors.
     expect @mirrors_reported() <= mirrors_before - min(round.outcome.changes.moved, 1)
@@ -179,6 +184,12 @@ fn Trial.expect_changes(self, before: Before, outcome: Outcome) {
   }
 
   expect outcome.changes == expected
+}
+
+// How far above the limit the members are left by the links that they keep from the last round.
+fn Trial.excess(self, before: Before, plan: Plan) -> Int {
+  owners = @links.filter_map(link => before.get(link.pair())?.1)
+  plan.members.sum(id => max(owners.count(owner => owner == id) - plan.limit, 0))
 }
 
 fn Trial.expect_each_link_on_one_worker(self, limit: Int) {
@@ -222,6 +233,19 @@ type Few = Int where 0 <= it <= 4
 type Loss = Int where 0 <= it <= 40
 type Event = link(Few, Few, Fit) | crowd(Few) | join | outage(Few, Mishap, u8) | round
 
+fn Trial.apply(edit self, event: Event) {
+  match event {
+    :link(seeker, vacancy, fit) => @add(Link { seeker, vacancy, fit })
+    :crowd(seekers) => @generate(2 * seekers, 6)
+    :outage(other, mishap, after) => {
+      // Worker 1 is spared, so that there's always one left.
+      @cluster.schedule(Outage { worker: 2 + other, mishap, after })
+    }
+    :join => @cluster.join()
+    :round => @round()
+  }
+}
+
 test "the rules hold in every round, whatever the network and the machines do" (
   events: List<Event>,
   extra_workers: Few,
@@ -231,19 +255,7 @@ test "the rules hold in every round, whatever the network and the machines do" (
   seed: u32,
 ) {
   var run = trial(1 + extra_workers, Faults { loss, repeats }, seed, slack)
-  for event in events {
-    match event {
-      :link(seeker, vacancy, fit) => run.add(Link { seeker, vacancy, fit })
-      :crowd(seekers) => run.generate(2 * seekers, 6)
-      :outage(other, mishap, after) => {
-        // Worker 1 is spared, so that there's always one left.
-        run.cluster.schedule(Outage { worker: 2 + other, mishap, after })
-      }
-      :join => run.cluster.join()
-      :round => run.round()
-    }
-  }
-
+  for event in events { run.apply(event) }
   run.round()
 }
 
@@ -602,4 +614,84 @@ test "changes that cancel out leave no trace, even in the traffic" {
   busy.cluster.schedule(Outage { worker: 2, mishap: :crash })
   expect busy.round() == plain.round()
   expect busy.cluster.board.ledger == plain.cluster.board.ledger
+}
+
+type Change = other(Event) | amend(Few, Few, Fit?) | amend_vacancy(Few, Fit?) | empty_worker(Few)
+
+test "the rules hold as links end and change, whatever the network and the machines do" (
+  changes: List<Change>,
+  extra_workers: Few,
+  slack: Few,
+  sheds_mirrors: Bool,
+  loss: Loss,
+  repeats: network.Percent,
+  seed: u32,
+) {
+  var run = trial(1 + extra_workers, Faults { loss, repeats }, seed, u16(10 * slack), sheds_mirrors)
+  for at in 0..25 by 2 {
+    run.add(Link { seeker: at / 5, vacancy: at % 5, fit: 1 + at })
+  }
+
+  run.round()
+  for change in changes {
+    match change {
+      :other(event) => run.apply(event)
+      :amend(seeker, vacancy, fit) => run.amend(seeker, vacancy, fit)
+      :amend_vacancy(vacancy, fit) => run.amend_where(fit, link => link.vacancy == vacancy)
+      :empty_worker(other) => run.empty(1 + other)
+    }
+  }
+
+  run.round()
+}
+
+// Removes every link that the last round left on a worker.
+fn Trial.empty(edit self, worker: WorkerId) {
+  owners = @cluster.board.ledger.owners
+  @amend_where(none, link => owners.get(link) == worker)
+}
+
+test "workers that are left far above the limit give up just their excess" {
+  var run = trial(8, slack: each(0, 20), sheds_mirrors: false)
+  run.generate(100, 20)
+  run.round()
+  for worker in 3..=8 { run.empty(worker) }
+  outcome = run.round().outcome
+  expect outcome.changes.moved > run.links.size / 2
+  expect [1, 2].all(id => run.work(id).shard.links.size == outcome.plan.limit)
+}
+
+test "a worker may crash or stall at any tick of a round in which the limit falls" {
+  var before = trial(4, Faults { loss: 10, repeats: 20 }, slack: 0)
+  before.generate(12, 4)
+  before.round()
+  for worker in [3, 4] { before.empty(worker) }
+  before.amend_where(7, link => link.vacancy == 1)
+  before.amend_where(none, link => link.vacancy == 2)
+  before.add(Link { seeker: 1, vacancy: 2, fit: 5 })
+  var undisturbed = copy before
+  ticks = undisturbed.round().ticks
+  expect undisturbed.witness.tasks.count(task => task is :trim(_)) == 2
+  mishap = each(Mishap.all)
+  for after in 0..=ticks {
+    var run = copy before
+    worker = 1 + after % 4
+    run.cluster.schedule(Outage { worker, mishap, after })
+    dropped = run.round().outcome.dropped + run.round().outcome.dropped
+    expect dropped.map(drop => drop.worker) == [worker]
+    expect run.is_intact()
+  }
+}
+
+test "every link can be removed, and linked again" {
+  var run = trial(3)
+  run.generate(10, 4)
+  run.round()
+  links = run.links
+  run.amend_where(none, _ => true)
+  if each(false, true) { run.cluster.join() }
+  expect run.round().outcome.plan.limit == 0 and run.scores.is_empty()
+  for link in links { run.add(link) }
+  run.round()
+  expect run.cluster.board.ledger.scores() == single_machine.score_round(links, Map())
 }

@@ -150,6 +150,16 @@ fn Ledger.new_links(self) -> List<Link> {
 
 pub fn Ledger.link_count(self) -> Size { @owners.size + @arrivals.size }
 
+// How many links each member has on record.
+pub fn Ledger.loads(self, members: [WorkerId]) -> Map<WorkerId, Int> {
+  var loads = Map.of(members, member => (member, 0))
+  for _, owner in @owners {
+    if edit loads.get(owner) is some(load) { load += 1 }
+  }
+
+  loads
+}
+
 pub fn Ledger.scores(self) -> Scores {
   Map.of_pairs(@results.map((endpoint, result) => (endpoint, result.verdict.score)))
 }

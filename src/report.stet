@@ -35,7 +35,7 @@ fn dropped_lines(round: Round) -> List<Text> {
 
 table activity(task: Task) -> Str {
   :begin(_)                                    => "starting"
-  :share_loads or :balance                     => "evening out the loads"
+  :share_loads or :balance or :relieve(_) or :trim(_) => "evening out the loads"
   :offer_room(_) or :shed                      => "shedding mirrors"
   :receive or :look_up or :answer(_) or :place => "placing links"
   :announce or :appoint                        => "updating the directory"
@@ -45,9 +45,7 @@ table activity(task: Task) -> Str {
 fn link_lines(round: Round, ledger: Ledger) -> List<Text> {
   plan = round.outcome.plan
   changes = round.outcome.changes
-  var loads = Map.of(plan.members, id => (id, 0))
-  for _, owner in ledger.owners { loads[owner] += 1 }
-  each_load = loads.map((id, load) => "w{id}={load}").join(" ")
+  each_load = ledger.loads(plan.members).map((id, load) => "w{id}={load}").join(" ")
   [
     "  links    {changes.placed} placed, {changes.recovered} recovered, {changes.moved} moved",
     "  loads    {each_load} (limit {plan.limit})",

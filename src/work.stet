@@ -10,6 +10,7 @@ import ./protocol { Address, Task, Verdict, board_address, copies_in, points_in,
 import ./scoring { Partials, Standing, Standings }
 import ./shard { Parcel, Shard }
 import ./shedding { Pass }
+import ./trimming
 
 pub type Work {
   id: WorkerId,
@@ -59,6 +60,8 @@ pub fn Work.perform(edit self, task: Task, letters: [Letter]) -> Mail {
     :begin(plan) => @begin(plan, edit mail)
     :share_loads => @share_loads(edit mail)
     :balance => @balance(input, edit mail)
+    :relieve(giver) => @relieve(giver, edit mail)
+    :trim(giver) => if giver == @id { @trim(input, edit mail) }
     :offer_room(pass) => @offer_room(pass, edit mail)
     :shed => @shed(input, edit mail)
     :receive => {}
@@ -140,6 +143,27 @@ fn Work.balance(edit self, input: Input, edit mail: Mail) {
 
   offers = balance.allot(input.loads, @plan.share, @id)
   @give(balance.moves(@shard.links.keys(), @rosters, offers), edit mail)
+}
+
+fn Work.relieve(self, giver: WorkerId, edit mail: Mail) {
+  claim mail.has_same_links(old mail)
+
+  // It offers all its room, and no more.
+  claim mail.room() == (old mail).room() + max(@plan.limit - @shard.links.size, 0)
+
+  room = @plan.limit - @shard.links.size
+  if room > 0 { mail.post(giver, :room(room)) }
+}
+
+fn Work.trim(edit self, input: Input, edit mail: Mail) {
+  // Exactly the excess leaves, and no taker is sent more than it offered room for.
+  claim @shard.links.size == @plan.limit
+  claim every to: Address {
+    mail.to(to).size <= (old mail).to(to).size + offered_by(input.offers, to)
+  }
+
+  excess = @shard.links.size - @plan.limit
+  @give(trimming.moves(@shard.links.keys(), @rosters, input.offers, excess), edit mail)
 }
 
 fn Work.offer_room(self, pass: Pass, edit mail: Mail) {
