@@ -46,6 +46,10 @@ fn run(commands: [Command], options: Options) {
         cluster.add_link(link)
         reference.add_link(link)
       }
+      :amend(amendment) => {
+        cluster.amend(amendment)
+        reference.amend(amendment)
+      }
       :join => cluster.join()
       :outage(outage) => cluster.schedule(outage)
       :rounds(count) => for _ in 0..count { run_round(edit cluster, edit reference, options) }

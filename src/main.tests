@@ -190,3 +190,112 @@ test "the demo runs to its end" with scenarios {
     expect result.stdout.contains("round 6: 3 workers")
   })
 }
+
+test "a dropped worker's refitted link is recovered, and its removed one isn't" with scenarios {
+  with_tool(() => {
+    input = """
+      link s1 v1 50
+      link s2 v2 40
+      link s3 v2 60
+      link s4 v2 20
+      round
+      unlink s2 v2
+      refit s3 v2 5
+      stall w2
+      round 2
+      """
+    expected = """
+      round 1: 2 workers, 4 links, 6 endpoints, 0 mirrors
+        links    4 placed, 0 recovered, 0 moved
+        loads    w1=1 w2=3 (limit 4)
+        scores   the same as a single machine's
+          v2          27000  3 links, master w2, 0 mirrors
+          v1          10000  1 link, master w1, 0 mirrors
+          s1          10000  1 link, master w1, 0 mirrors
+          s3           5750  1 link, master w2, 0 mirrors
+          s2           4333  1 link, master w2, 0 mirrors
+          s4           2916  1 link, master w2, 0 mirrors
+      round 2: 1 worker, 3 links, 5 endpoints, 0 mirrors
+        dropped  w2 fell silent while starting, so the round started over
+        links    0 placed, 2 recovered, 0 moved
+        changes  1 removed, 1 refitted
+        loads    w1=3 (limit 6)
+        scores   the same as a single machine's
+          s4          19860  1 link, master w1, 0 mirrors
+          v1          10000  1 link, master w1, 0 mirrors
+          s1          10000  1 link, master w1, 0 mirrors
+          v2           8866  2 links, master w1, 0 mirrors
+          s3           6090  1 link, master w1, 0 mirrors
+      round 3: 1 worker, 3 links, 5 endpoints, 0 mirrors
+        links    0 placed, 0 recovered, 0 moved
+        loads    w1=3 (limit 6)
+        scores   the same as a single machine's
+          v2          23557  2 links, master w1, 0 mirrors
+          v1          10000  1 link, master w1, 0 mirrors
+          s1          10000  1 link, master w1, 0 mirrors
+          s4           7528  1 link, master w1, 0 mirrors
+          s3           3007  1 link, master w1, 0 mirrors
+
+      """
+    expect run_command(
+      "- --brief --workers 2 --slack 100 --all --keep-mirrors --loss 20 --repeats 30",
+      input,
+    ) == CommandResult { stdout: expected }
+  })
+}
+
+test "a worker that loses its last link of an endpoint doesn't attract its new ones"
+    with scenarios {
+  with_tool(() => {
+    input = """
+      link s1 v1 50
+      link s1 v2 50
+      link s1 v4 50
+      link s2 v3 50
+      round
+      unlink s1 v1
+      link s3 v1 25
+      round
+      link s1 v1 70
+      round
+      """
+    expected = """
+      round 1: 2 workers, 4 links, 6 endpoints, 0 mirrors
+        links    4 placed, 0 recovered, 0 moved
+        loads    w1=3 w2=1 (limit 4)
+        scores   the same as a single machine's
+          s1          27000  3 links, master w1, 0 mirrors
+          v3          10000  1 link, master w2, 0 mirrors
+          s2          10000  1 link, master w2, 0 mirrors
+          v1           4333  1 link, master w1, 0 mirrors
+          v2           4333  1 link, master w1, 0 mirrors
+          v4           4333  1 link, master w1, 0 mirrors
+      round 2: 2 workers, 4 links, 7 endpoints, 0 mirrors
+        links    1 placed, 0 recovered, 0 moved
+        changes  1 removed, 0 refitted
+        loads    w1=2 w2=2 (limit 4)
+        scores   the same as a single machine's
+          v2          12975  1 link, master w1, 0 mirrors
+          v4          12975  1 link, master w1, 0 mirrors
+          v1          10000  1 link, master w2, 0 mirrors
+          v3          10000  1 link, master w2, 0 mirrors
+          s2          10000  1 link, master w2, 0 mirrors
+          s1           8866  2 links, master w1, 0 mirrors
+          s3           5183  1 link, master w2, 0 mirrors
+      round 3: 2 workers, 5 links, 7 endpoints, 1 mirror
+        links    1 placed, 0 recovered, 0 moved
+        loads    w1=2 w2=3 (limit 6)
+        scores   the same as a single machine's
+          s1          29820  3 links, master w1, 1 mirror
+          v3          10000  1 link, master w2, 0 mirrors
+          s2          10000  1 link, master w2, 0 mirrors
+          v1           9008  2 links, master w2, 0 mirrors
+          s3           3736  1 link, master w2, 0 mirrors
+          v2           3715  1 link, master w1, 0 mirrors
+          v4           3715  1 link, master w1, 0 mirrors
+
+      """
+    expect run_command("- --brief --workers 2 --slack 100 --all --keep-mirrors", input)
+      == CommandResult { stdout: expected }
+  })
+}

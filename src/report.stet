@@ -46,10 +46,15 @@ fn link_lines(round: Round, ledger: Ledger) -> List<Text> {
   plan = round.outcome.plan
   changes = round.outcome.changes
   each_load = ledger.loads(plan.members).map((id, load) => "w{id}={load}").join(" ")
-  [
+  var lines: List<Text> = [
     "  links    {changes.placed} placed, {changes.recovered} recovered, {changes.moved} moved",
-    "  loads    {each_load} (limit {plan.limit})",
   ]
+
+  if changes.removed + changes.refitted > 0 {
+    lines.push("  changes  {changes.removed} removed, {changes.refitted} refitted")
+  }
+
+  lines + ["  loads    {each_load} (limit {plan.limit})"]
 }
 
 fn traffic_lines(round: Round) -> List<Text> {

@@ -2,14 +2,17 @@
 import random
 import ./cluster { Mishap, Outage }
 import ./generate
-import ./graph { Fit, Id, Link }
+import ./graph { Amendment, Fit, Id, Link, Pair }
 
-pub type Command = arrive(Link) | join | outage(Outage) | rounds(Int)
+pub type Command = arrive(Link) | amend(Amendment) | join | outage(Outage) | rounds(Int)
 
 pub table Problem | message: Str {
-  unknown_command | "expected link, generate, join, fail, stall or round"
+  unknown_command | "expected link, unlink, refit, generate, join, fail, stall or round"
   bad_link        | "expected `link sN vN FIT`, with a fit from 1 to 100"
   repeated_link   | "that seeker and vacancy are already linked"
+  bad_unlink      | "expected `unlink sN vN`"
+  bad_refit       | "expected `refit sN vN FIT`, with a fit from 1 to 100"
+  not_linked      | "that seeker and vacancy aren't linked"
   bad_generate    | "expected `generate SEEKERS VACANCIES`, with counts of at least 1"
   no_more_ids     | "there are no numbers left to give out"
   bad_join        | "expected `join` alone, which adds one worker"
@@ -23,7 +26,7 @@ pub data Mistake { line_number: Int, problem: Problem }
 
 type Parser {
   commands: List<Command> = [],
-  linked: Set<(Id, Id)> = Set(),
+  linked: Set<Pair> = Set(),
   last_seeker: Id = 0,
   last_worker: Int,
   failed: Set<Int> = Set(),
@@ -51,6 +54,8 @@ fn Parser.add_line(edit self, words: [Str]) {
   operands = words[1..]
   match words[0] {
     "link" => @add_link(parse_link(operands) else fail Problem.bad_link)
+    "unlink" => @add_unlink(parse_pair(operands) else fail Problem.bad_unlink)
+    "refit" => @add_refit(parse_link(operands) else fail Problem.bad_refit)
     "generate" => @add_generated(operands)
     "join" => if operands.is_empty() { @add_join() } else { fail Problem.bad_join }
     "fail" => @add_outage(parse_outage(:crash, operands) else fail Problem.bad_outage)
@@ -61,9 +66,19 @@ fn Parser.add_line(edit self, words: [Str]) {
 }
 
 fn Parser.add_link(edit self, link: Link) {
-  if not @linked.add((link.seeker, link.vacancy)) { fail Problem.repeated_link }
+  if not @linked.add(link.pair()) { fail Problem.repeated_link }
   @last_seeker = max(@last_seeker, link.seeker)
   @commands.push(:arrive(link))
+}
+
+fn Parser.add_unlink(edit self, pair: Pair) {
+  if not @linked.swap_remove(pair) { fail Problem.not_linked }
+  @commands.push(:amend(Amendment { pair, fit: none }))
+}
+
+fn Parser.add_refit(edit self, link: Link) {
+  if not @linked.has(link.pair()) { fail Problem.not_linked }
+  @commands.push(:amend(Amendment { pair: link.pair(), fit: link.fit }))
 }
 
 fn Parser.add_generated(edit self, operands: [Str]) {
@@ -96,11 +111,16 @@ fn parse_outage(mishap: Mishap, operands: [Str]) -> Outage? {
 }
 
 fn parse_link(operands: [Str]) -> Link? {
-  [seeker, vacancy, fit] = operands else return none
-  Link {
+  [_, _, fit] = operands else return none
+  Pair { seeker, vacancy } = try parse_pair(operands[..2])
+  Link { seeker, vacancy, fit: try Fit.of(try parse_number(fit)) }
+}
+
+fn parse_pair(operands: [Str]) -> Pair? {
+  [seeker, vacancy] = operands else return none
+  Pair {
     seeker: try parse_number(try seeker.strip_prefix("s")),
     vacancy: try parse_number(try vacancy.strip_prefix("v")),
-    fit: try Fit.of(try parse_number(fit)),
   }
 }
 

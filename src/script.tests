@@ -63,3 +63,40 @@ test "a worker that joins takes the next number" {
     == [:join, :outage(Outage { worker: 5, mishap: :crash }), :rounds(1)]
   expect parse("join w5", 4, 1) fails Mistake { line_number: 1, problem: :bad_join }
 }
+
+test "reads removals and refits, and lets a removed pair be linked again" {
+  pair = Pair { seeker: 1, vacancy: 2 }
+  expect parse("link s1 v2 30\nrefit s1 v2 40\nunlink s1 v2\nlink s1 v2 5\nround", 4, 1) == [
+    :arrive(Link { seeker: 1, vacancy: 2, fit: 30 }),
+    :amend(Amendment { pair, fit: 40 }),
+    :amend(Amendment { pair, fit: none }),
+    :arrive(Link { seeker: 1, vacancy: 2, fit: 5 }),
+    :rounds(1),
+  ]
+}
+
+// What's wrong with a line that follows two links, s1 v2 and s3 v4, and a round.
+fn problem_with(line: Str) -> Problem? {
+  _ = parse("link s1 v2 5\nlink s3 v4 5\nround\n{line}\nround", 4, 1) catch mistake {
+    expect mistake.line_number == 3 + line.lines().size
+    return mistake.problem
+  }
+
+  none
+}
+
+test "refuses a malformed unlink or refit" {
+  expect problem_with("unlink {each("", "s1", "v2 s1", "s1 v2 5", "s1 2")}") == :bad_unlink
+  expect problem_with("refit {each("s1 v2", "s1 v2 0", "s1 v2 101", "s1 v2 5 5")}") == :bad_refit
+}
+
+test "only a pair that's linked at that line can be unlinked or refitted" {
+  line = each("unlink s1 v4", "refit s1 v4 5", "unlink s1 v2\nunlink s1 v2")
+  expect problem_with(line) == :not_linked
+  expect problem_with("unlink s1 v2\nrefit s1 v2 5") == :not_linked
+}
+
+test "a generated link can be removed, and its seeker's number isn't given out again" {
+  commands = parse("generate 1 1\nunlink s1 v1\ngenerate 1 1\nround", 4, 1)
+  expect commands[2] is :arrive(Link { seeker: 2, vacancy: 1, .. })
+}

@@ -1,14 +1,21 @@
 // Scores the whole graph in one place, in the plainest way. The workers' results are checked
 // against this, so it deliberately shares none of their arithmetic.
-import ./graph { Endpoint, Link, Scores }
+import ./graph { Amendment, Endpoint, Link, Pair, Scores }
 
-pub type SingleMachine { links: List<Link> = [], pub readonly scores: Scores = Map() }
+pub type SingleMachine { links: Map<Pair, Link> = Map(), pub readonly scores: Scores = Map() }
 
 pub fn SingleMachine.new() -> SingleMachine { SingleMachine {} }
 
-pub fn SingleMachine.add_link(edit self, link: Link) { @links.push(link) }
+pub fn SingleMachine.add_link(edit self, link: Link) { @links[link.pair()] = link }
 
-pub fn SingleMachine.run_round(edit self) { @scores = score_round(@links, @scores) }
+pub fn SingleMachine.amend(edit self, amendment: Amendment) {
+  match amendment.fit {
+    some(fit) => @links[amendment.pair].fit = fit
+    none => @links.swap_remove(amendment.pair)
+  }
+}
+
+pub fn SingleMachine.run_round(edit self) { @scores = score_round(@links.values(), @scores) }
 
 // Returns the scores after one more round. An endpoint that isn't in `previous` is new.
 pub fn score_round(links: [Link], previous: Scores) -> Scores {

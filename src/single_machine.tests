@@ -22,3 +22,21 @@ test "the order of the links doesn't matter" {
 }
 
 expect score_round([], Map()).is_empty()
+
+test "an endpoint keeps its score while it has links, and otherwise starts again" {
+  var machine = SingleMachine()
+  for link in links { machine.add_link(link) }
+  machine.run_round()
+  machine.amend(Amendment { pair: links[0].pair(), fit: 30 })
+  machine.amend(Amendment { pair: links[2].pair(), fit: none })
+  machine.run_round()
+
+  // s1 receives 15666 + 4333, and v1 and v2 each half of 15100.
+  expect machine.scores
+    == Map.of_pairs([(:seeker(1), 18_499), (:vacancy(1), 7917), (:vacancy(2), 7917)])
+
+  // s2 is back with 10000, and v1 receives that and half of 18499.
+  machine.add_link(links[2])
+  machine.run_round()
+  expect machine.scores[:vacancy(1)] == 17_861
+}
