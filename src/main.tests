@@ -299,3 +299,252 @@ test "a worker that loses its last link of an endpoint doesn't attract its new o
       == CommandResult { stdout: expected }
   })
 }
+
+test "new links use the room that removals free" with scenarios {
+  with_tool(() => {
+    input = """
+      link s1 v1 50
+      link s2 v1 30
+      link s3 v1 20
+      link s4 v2 70
+      round
+      unlink s1 v1
+      close s2
+      link s5 v3 10
+      link s6 v3 30
+      round
+      """
+    expected = """
+      round 1: 2 workers, 4 links, 6 endpoints, 1 mirror
+        links    4 placed, 0 recovered, 0 moved
+        loads    w1=2 w2=2 (limit 2)
+        scores   the same as a single machine's
+          v1          27000  3 links, master w1, 1 mirror
+          v2          10000  1 link, master w2, 0 mirrors
+          s4          10000  1 link, master w2, 0 mirrors
+          s1           5750  1 link, master w1, 0 mirrors
+          s2           4050  1 link, master w1, 0 mirrors
+          s3           3200  1 link, master w2, 0 mirrors
+      round 2: 2 workers, 4 links, 7 endpoints, 0 mirrors
+        links    2 placed, 0 recovered, 0 moved
+        changes  2 removed, 0 refitted
+        loads    w1=2 w2=2 (limit 2)
+        scores   the same as a single machine's
+          s3          24450  1 link, master w2, 0 mirrors
+          v3          18500  2 links, master w1, 0 mirrors
+          v2          10000  1 link, master w2, 0 mirrors
+          s4          10000  1 link, master w2, 0 mirrors
+          s6           7875  1 link, master w1, 0 mirrors
+          v1           4220  1 link, master w2, 0 mirrors
+          s5           3625  1 link, master w1, 0 mirrors
+
+      """
+    expect run_command("- --brief --workers 2 --slack 0 --all --keep-mirrors", input)
+      == CommandResult { stdout: expected }
+  })
+}
+
+test "only the difference between two rounds is reported" with scenarios {
+  with_tool(() => {
+    input = """
+      link s1 v1 60
+      link s1 v2 30
+      link s2 v1 40
+      round
+      refit s1 v1 10
+      unlink s1 v2
+      link s1 v2 30
+      close s2
+      link s2 v1 90
+      link s3 v3 5
+      refit s3 v3 6
+      close v3
+      round
+      refit s1 v1 99
+      refit s1 v1 10
+      round
+      """
+    expected = """
+      round 1: 1 worker, 3 links, 4 endpoints, 0 mirrors
+        links    3 placed, 0 recovered, 0 moved
+        loads    w1=3 (limit 3)
+        scores   the same as a single machine's
+          v1          15666  2 links, master w1, 0 mirrors
+          s1          15100  2 links, master w1, 0 mirrors
+          s2           4900  1 link, master w1, 0 mirrors
+          v2           4333  1 link, master w1, 0 mirrors
+      round 2: 1 worker, 3 links, 4 endpoints, 0 mirrors
+        links    0 placed, 0 recovered, 0 moved
+        changes  0 removed, 2 refitted
+        loads    w1=3 (limit 3)
+        scores   the same as a single machine's
+          s2          13484  1 link, master w1, 0 mirrors
+          v2          11126  1 link, master w1, 0 mirrors
+          v1           8873  2 links, master w1, 0 mirrors
+          s1           6514  2 links, master w1, 0 mirrors
+      round 3: 1 worker, 3 links, 4 endpoints, 0 mirrors
+        links    0 placed, 0 recovered, 0 moved
+        loads    w1=3 (limit 3)
+        scores   the same as a single machine's
+          v1          14345  2 links, master w1, 0 mirrors
+          s1          11711  2 links, master w1, 0 mirrors
+          s2           8287  1 link, master w1, 0 mirrors
+          v2           5652  1 link, master w1, 0 mirrors
+
+      """
+    expect run_command("- --brief --workers 1 --slack 20 --all", input)
+      == CommandResult { stdout: expected }
+  })
+}
+
+test "an endpoint keeps its score if all its links are replaced, but not if it misses a round"
+    with scenarios {
+  with_tool(() => {
+    input = """
+      link s1 v1 50
+      link s2 v1 50
+      link s3 v2 50
+      link s4 v2 50
+      round
+      close v1 to v2
+      link s5 v1 20
+      round
+      link s1 v2 80
+      round
+      """
+    expected = """
+      round 1: 1 worker, 4 links, 6 endpoints, 0 mirrors
+        links    4 placed, 0 recovered, 0 moved
+        loads    w1=4 (limit 4)
+        scores   the same as a single machine's
+          v1          18500  2 links, master w1, 0 mirrors
+          v2          18500  2 links, master w1, 0 mirrors
+          s1           5750  1 link, master w1, 0 mirrors
+          s2           5750  1 link, master w1, 0 mirrors
+          s3           5750  1 link, master w1, 0 mirrors
+          s4           5750  1 link, master w1, 0 mirrors
+      round 2: 1 worker, 1 link, 2 endpoints, 0 mirrors
+        links    1 placed, 0 recovered, 0 moved
+        changes  4 removed, 0 refitted
+        loads    w1=1 (limit 1)
+        scores   the same as a single machine's
+          s5          17225  1 link, master w1, 0 mirrors
+          v1          10000  1 link, master w1, 0 mirrors
+      round 3: 1 worker, 2 links, 4 endpoints, 0 mirrors
+        links    1 placed, 0 recovered, 0 moved
+        loads    w1=2 (limit 2)
+        scores   the same as a single machine's
+          v1          16141  1 link, master w1, 0 mirrors
+          v2          10000  1 link, master w1, 0 mirrors
+          s1          10000  1 link, master w1, 0 mirrors
+          s5          10000  1 link, master w1, 0 mirrors
+
+      """
+    expect run_command("- --brief --workers 1 --slack 20 --all", input)
+      == CommandResult { stdout: expected }
+  })
+}
+
+test "a worker that's left above the limit gives away its excess, once" with scenarios {
+  with_tool(() => {
+    input = """
+      link s1 v1 50
+      link s11 v11 50
+      link s2 v2 50
+      link s12 v12 50
+      link s3 v3 50
+      link s13 v13 50
+      link s4 v4 50
+      link s14 v14 50
+      link s5 v5 50
+      link s15 v15 50
+      link s6 v6 50
+      link s16 v16 50
+      round
+      close s7 to s15
+      round 2
+      """
+    expected = """
+      round 1: 2 workers, 12 links, 24 endpoints, 0 mirrors
+        links    12 placed, 0 recovered, 0 moved
+        loads    w1=6 w2=6 (limit 7)
+        scores   the same as a single machine's
+      round 2: 2 workers, 7 links, 14 endpoints, 0 mirrors
+        links    0 placed, 0 recovered, 1 moved
+        changes  5 removed, 0 refitted
+        loads    w1=5 w2=2 (limit 5)
+        scores   the same as a single machine's
+      round 3: 2 workers, 7 links, 14 endpoints, 0 mirrors
+        links    0 placed, 0 recovered, 0 moved
+        loads    w1=5 w2=2 (limit 5)
+        scores   the same as a single machine's
+
+      """
+    expect run_command("- --brief --workers 2 --slack 25 --top 0 --keep-mirrors", input)
+      == CommandResult { stdout: expected }
+  })
+}
+
+test "a range of any width can remove every link" with scenarios {
+  with_tool(() => {
+    input = """
+      link s1 v1 50
+      link s2 v7 40
+      link s2 v1 10
+      round
+      close v0 to v9000000000000000000
+      round
+      link s2 v1 10
+      round
+      """
+    expected = """
+      round 1: 2 workers, 3 links, 4 endpoints, 1 mirror
+        links    3 placed, 0 recovered, 0 moved
+        loads    w1=1 w2=2 (limit 2)
+        scores   the same as a single machine's
+          v1          11700  2 links, master w1, 1 mirror
+          s2          11416  2 links, master w2, 0 mirrors
+          s1           8583  1 link, master w1, 0 mirrors
+          v7           8300  1 link, master w2, 0 mirrors
+      round 2: 2 workers, 0 links, 0 endpoints, 0 mirrors
+        links    0 placed, 0 recovered, 0 moved
+        changes  3 removed, 0 refitted
+        loads    w1=0 w2=0 (limit 0)
+        scores   the same as a single machine's
+      round 3: 2 workers, 1 link, 2 endpoints, 0 mirrors
+        links    1 placed, 0 recovered, 0 moved
+        loads    w1=1 w2=0 (limit 1)
+        scores   the same as a single machine's
+          v1          10000  1 link, master w1, 0 mirrors
+          s2          10000  1 link, master w1, 0 mirrors
+
+      """
+    expect run_command("- --brief --workers 2 --slack 20 --all --keep-mirrors", input)
+      == CommandResult { stdout: expected }
+  })
+}
+
+test "a change to a closed link is a mistake, which is reported before any round" with scenarios {
+  with_tool(() => {
+    input = "link s1 v1 50\nlink s2 v1 40\nround\nclose v1\nrefit s2 v1 30\nround\n"
+    message = "mirrors: line 5: that seeker and vacancy aren't linked\n"
+    expect run_command("-", input) == CommandResult { exit_code: 2, stderr: message }
+  })
+}
+
+test "the report names the step of a worker that falls silent as an excess moves" with scenarios {
+  with_tool(() => {
+    links = List.filled_by(12, id => "link s{id} v{id % 2} 5\n").join("")
+    var activities = List<Text>()
+    for tick in 0..120 by 4 {
+      input = "{links}round\nclose v1\nfail w2 at {tick}\nround\n"
+      output = run_command("- --workers 2 --keep-mirrors", input).stdout
+      (_, some(rest)) = output.cut_text("fell silent while ") else continue
+      activities.push(rest.cut(',').0)
+    }
+
+    directory = "updating the directory"
+    activities.dedup()
+    expect activities == ["starting", directory, "evening out the loads", directory, "scoring"]
+  })
+}

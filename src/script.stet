@@ -3,16 +3,21 @@ import random
 import ./cluster { Mishap, Outage }
 import ./generate
 import ./graph { Amendment, Fit, Id, Link, Pair }
+import ./linked { Kind, Linked, Range }
 
 pub type Command = arrive(Link) | amend(Amendment) | join | outage(Outage) | rounds(Int)
 
 pub table Problem | message: Str {
-  unknown_command | "expected link, unlink, refit, generate, join, fail, stall or round"
+  unknown_command | "expected link, unlink, refit, close, generate, join, fail, stall or round"
   bad_link        | "expected `link sN vN FIT`, with a fit from 1 to 100"
   repeated_link   | "that seeker and vacancy are already linked"
   bad_unlink      | "expected `unlink sN vN`"
   bad_refit       | "expected `refit sN vN FIT`, with a fit from 1 to 100"
   not_linked      | "that seeker and vacancy aren't linked"
+  bad_close       | "expected `close sN`, `close vN` or a range such as `close s1 to s9`"
+  mixed_range     | "a range can't mix seekers and vacancies"
+  backward_range  | "that range runs backward"
+  nothing_closed  | "there's no link to close"
   bad_generate    | "expected `generate SEEKERS VACANCIES`, with counts of at least 1"
   no_more_ids     | "there are no numbers left to give out"
   bad_join        | "expected `join` alone, which adds one worker"
@@ -26,7 +31,7 @@ pub data Mistake { line_number: Int, problem: Problem }
 
 type Parser {
   commands: List<Command> = [],
-  linked: Set<Pair> = Set(),
+  linked: Linked = Linked(),
   last_seeker: Id = 0,
   last_worker: Int,
   failed: Set<Int> = Set(),
@@ -56,6 +61,7 @@ fn Parser.add_line(edit self, words: [Str]) {
     "link" => @add_link(parse_link(operands) else fail Problem.bad_link)
     "unlink" => @add_unlink(parse_pair(operands) else fail Problem.bad_unlink)
     "refit" => @add_refit(parse_link(operands) else fail Problem.bad_refit)
+    "close" => @add_close(parse_range(operands))
     "generate" => @add_generated(operands)
     "join" => if operands.is_empty() { @add_join() } else { fail Problem.bad_join }
     "fail" => @add_outage(parse_outage(:crash, operands) else fail Problem.bad_outage)
@@ -72,13 +78,19 @@ fn Parser.add_link(edit self, link: Link) {
 }
 
 fn Parser.add_unlink(edit self, pair: Pair) {
-  if not @linked.swap_remove(pair) { fail Problem.not_linked }
+  if not @linked.remove(pair) { fail Problem.not_linked }
   @commands.push(:amend(Amendment { pair, fit: none }))
 }
 
 fn Parser.add_refit(edit self, link: Link) {
   if not @linked.has(link.pair()) { fail Problem.not_linked }
   @commands.push(:amend(Amendment { pair: link.pair(), fit: link.fit }))
+}
+
+fn Parser.add_close(edit self, range: Range) {
+  closed = @linked.close(range)
+  if closed.is_empty() { fail Problem.nothing_closed }
+  for pair in closed { @commands.push(:amend(Amendment { pair, fit: none })) }
 }
 
 fn Parser.add_generated(edit self, operands: [Str]) {
@@ -122,6 +134,26 @@ fn parse_pair(operands: [Str]) -> Pair? {
     seeker: try parse_number(try seeker.strip_prefix("s")),
     vacancy: try parse_number(try vacancy.strip_prefix("v")),
   }
+}
+
+// One endpoint is a range by itself.
+fn parse_range(operands: [Str]) -> Range {
+  (from, to) = match operands {
+    [only] => (only, only)
+    [from, "to", to] => (from, to)
+    else => fail Problem.bad_close
+  }
+
+  (kind, first) = parse_endpoint(from) else fail Problem.bad_close
+  (last_kind, last) = parse_endpoint(to) else fail Problem.bad_close
+  if kind != last_kind { fail Problem.mixed_range }
+  if first > last { fail Problem.backward_range }
+  Range { kind, first, last }
+}
+
+fn parse_endpoint(word: Str) -> (Kind, Id)? {
+  if word.strip_prefix("s") is some(digits) { return (:seeker, try parse_number(digits)) }
+  (:vacancy, try parse_number(try word.strip_prefix("v")))
 }
 
 // A count that's left out is 1.

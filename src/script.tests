@@ -100,3 +100,39 @@ test "a generated link can be removed, and its seeker's number isn't given out a
   commands = parse("generate 1 1\nunlink s1 v1\ngenerate 1 1\nround", 4, 1)
   expect commands[2] is :arrive(Link { seeker: 2, vacancy: 1, .. })
 }
+
+test "closes an endpoint or a range, with its ends, and passes over numbers without links" {
+  links = "link s1 v9 5\nlink s2 v7 5\nlink s2 v8 5\nlink s5 v7 5\nlink s6 v9223372036854775807 5"
+  (line, expected) = each<(Str, List<Int>)>(
+    ("close s2", [2, 2]),
+    ("close v7", [2, 5]),
+    ("close s2 to s5", [2, 2, 5]),
+    ("close s5 to s5", [5]),
+    ("close v9 to v9223372036854775807", [1, 6]),
+  )
+
+  seekers = parse("{links}\n{line}\nround", 4, 1).filter_map(command => {
+    if command is :amend(Amendment { pair, fit: none }) { pair.seeker } else { none }
+  })
+
+  expect seekers.sorted() == expected
+}
+
+test "refuses a malformed close" {
+  operands = each("", "1", "w1", "s", "s1 s3", "s1 to", "s1 to 3", "s1 - s3", "s1 to s3 to s4")
+  expect problem_with("close {operands}") == :bad_close
+}
+
+expect problem_with(each("close s1 to v4", "close v4 to s1")) == :mixed_range
+expect problem_with(each("close s3 to s1", "close v4 to v3")) == :backward_range
+
+test "a close has to find a link" {
+  line = each("close s2", "close v1", "close s4 to s99", "close v2\nclose s1", "close s1\nclose s1")
+  expect problem_with(line) == :nothing_closed
+  expect problem_with("close v2\nlink s1 v2 9\nclose v2") is none
+}
+
+expect parse("link s1 v1 5\nround\nclose s1", 4, 1) fails Mistake {
+  line_number: 3,
+  problem: :no_round,
+}
