@@ -143,6 +143,16 @@ fn Board.agenda(self, plan: Plan) -> List<Order> {
   claim count_steps(result, :balance) == Int(not @newcomers.is_empty())
   claim count_steps(result, :gather) == 1 and count_steps(result, :apply) == 1
 
+  // Unless the loads are evened out, each member that's above the limit gets one turn to trim.
+  claim every worker in @members {
+    count_steps(result, :trim(worker))
+      == Int(@newcomers.is_empty() and @ledger.load(worker) > plan.limit)
+  }
+
+  // The revisions go out first, so they're read before any link moves.
+  claim result.first() is some(first)
+    and every to: WorkerId { first.mail.to(to) == @revisions_for(to) }
+
   var orders: List<Order> = [Order { task: :begin(plan), mail: @mail_revisions() }]
   if not @ledger.revisions.is_empty() { orders += steps([:announce, :appoint]) }
 
@@ -176,16 +186,17 @@ fn steps(tasks: [Task]) -> List<Order> {
   tasks.map(task => Order { task })
 }
 
+// The revisions of a worker's own links, once each, unless it has been dropped.
+spec fn Board.revisions_for(self, worker: WorkerId) -> [Entry] {
+  @ledger.revisions
+    .filter(news => news.0 == worker and @members.has(worker))
+    .map(news => Entry.revision(news.1))
+}
+
 // Every try sends these again, since the workers undo a try that's abandoned.
 fn Board.mail_revisions(self) -> Mail {
   claim every link: Link { result.copies(link) == 0 }
-
-  // Each member is sent the revisions of its own links, once each, and nothing else.
-  claim every to: WorkerId {
-    result.to(to) == @ledger.revisions
-      .filter(news => news.0 == to and @members.has(to))
-      .map(news => Entry.revision(news.1))
-  }
+  claim every to: WorkerId { result.to(to) == @revisions_for(to) }
 
   present = Set.of(@members)
   var mail = Mail()
@@ -198,8 +209,22 @@ fn Board.mail_revisions(self) -> Mail {
 
 // The workers above the limit take turns, so each can choose from all the room that's left.
 fn trimming_steps(loads: Map<WorkerId, Int>, limit: Int) -> List<Order> {
+  claim every link: Link { handed_out(result, link) == 0 }
+  claim every worker: WorkerId {
+    count_steps(result, :trim(worker)) == Int(loads.get(worker) is some(load) and load > limit)
+  }
+
+  claim every task: Task {
+    task is :relieve(_) | :trim(_) | :announce or count_steps(result, task) == 0
+  }
+
   var tasks = List<Task>()
   for worker, load in loads {
+    invariant every other: WorkerId {
+      tasks.count_of(:trim(other))
+        == Int(not _rest.has(other) and loads.get(other) is some(links) and links > limit)
+    }
+
     if load > limit { tasks += [:relieve(worker), :trim(worker)] }
   }
 

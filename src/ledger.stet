@@ -112,8 +112,17 @@ pub fn Ledger.amend(edit self, amendment: Amendment) {
   @amended[amendment.pair] = amendment.fit
 }
 
+// Whether a link agrees with the last word on its pair, if there's been any.
+spec fn Ledger.is_current(self, link: Link) -> Bool {
+  @amended.get(link.pair()) is none or @amended.get(link.pair()) == some(some(link.fit))
+}
+
 // What the amendments make of a link.
 fn Ledger.latest(self, link: Link) -> Link? {
+  claim (result is none) == (@amended.get(link.pair()) is some(none))
+  claim if result is some(now) { now.pair() == link.pair() and @is_current(now) }
+  claim if @is_current(link) { result == link }
+
   fit = @amended.get(link.pair()) else return link
   Link { ..link, fit: try fit }
 }
@@ -121,12 +130,34 @@ fn Ledger.latest(self, link: Link) -> Link? {
 // Applies the amendments, once before each round. The links keep their order, so what follows
 // depends only on how they differ from the last round's, and not on how that came about.
 pub fn Ledger.settle(edit self) {
+  // No link is left that has been removed, or that has an earlier fit.
+  claim every link, _ in @owners { (old self).is_current(link) }
+  claim every link in @arrivals { (old self).is_current(link) }
+
+  // A link that's still there stays with its worker, and no other gets one.
+  claim every was, _ in old @owners {
+    if (old self).latest(was) is some(link) { @owners.has(link) }
+  }
+
+  claim every link, owner in @owners {
+    any was, earlier in old @owners { (old self).latest(was) == link and earlier == owner }
+  }
+
+  // A link that differs makes one revision for its worker, and one that doesn't makes none.
+  claim @revisions == old @revisions + (old self).differences()
+
+  // An amended link waits for a worker once, and only if it has none. The others wait as before.
+  claim every link: Link {
+    @arrivals.count_of(link) == (old self).times_new(old @arrivals, link, @owners.has(link))
+  }
+
+  claim @amended.is_empty() and identical(@results, old @results)
+
   if @amended.is_empty() { return }
+  @revisions += @differences()
   var owners = Map<Link, WorkerId>()
   for was, owner in @owners {
-    now = @latest(was)
-    if now is some(link) { owners[link] = owner }
-    if now != was { @revisions.push((owner, Revision { was, now })) }
+    if @latest(was) is some(link) { owners[link] = owner }
   }
 
   @owners = owners
@@ -134,11 +165,40 @@ pub fn Ledger.settle(edit self) {
   @amended.clear()
 }
 
+fn Ledger.differences(self) -> List<(WorkerId, Revision)> {
+  claim result == @owners.entry_list()
+    .filter(held => not @is_current(held.key))
+    .map(held => (held.value, Revision { was: held.key, now: @latest(held.key) }))
+
+  @owners.filter_map((was, owner) => {
+    now = @latest(was)
+    if now == was { none } else { (owner, Revision { was, now }) }
+  })
+}
+
+// How many times some arrivals leave a link waiting for a worker, once they're amended.
+spec fn Ledger.times_new(self, arrivals: [Link], link: Link, has_worker: Bool) -> Int {
+  if not @amended.has(link.pair()) { return arrivals.count_of(link) }
+  Int(@is_current(link) and not has_worker and arrivals.any(came => came.pair() == link.pair()))
+}
+
 // An amended pair may have arrived several times, and then it's the last that counts. It isn't new
 // at all if it still has a worker from the last round.
 fn Ledger.new_links(self) -> List<Link> {
+  claim every link: Link {
+    result.count_of(link) == @times_new(@arrivals, link, @owners.has(link))
+  }
+
   var links = List<Link>(), seen = Set<Link>()
-  for arrival in reverse @arrivals {
+  for at, arrival in reverse @arrivals {
+    invariant every link: Link {
+      links.count_of(link) == @times_new(@arrivals[at..], link, @owners.has(link))
+    }
+
+    invariant every link: Link {
+      seen.has(link) == (@amended.has(link.pair()) and links.count_of(link) > 0)
+    }
+
     link = @latest(arrival) else continue
     if not @amended.has(link.pair()) or (not @owners.has(link) and seen.add(link)) {
       links.push(link)
@@ -150,10 +210,19 @@ fn Ledger.new_links(self) -> List<Link> {
 
 pub fn Ledger.link_count(self) -> Size { @owners.size + @arrivals.size }
 
+pub spec fn Ledger.load(self, worker: WorkerId) -> Int {
+  @owners.count((_, owner) => owner == worker)
+}
+
 // How many links each member has on record.
 pub fn Ledger.loads(self, members: [WorkerId]) -> Map<WorkerId, Int> {
+  claim every worker: WorkerId { result.has(worker) == members.has(worker) }
+  claim every worker, load in result { load == @load(worker) }
+
   var loads = Map.of(members, member => (member, 0))
-  for _, owner in @owners {
+  for at, owner in @owners.values() {
+    invariant every worker, load in loads { load == @owners.values()[..at].count_of(worker) }
+
     if edit loads.get(owner) is some(load) { load += 1 }
   }
 

@@ -9,7 +9,8 @@ import ./shedding { Rosters }
 // Where an endpoint is held, which links it had on the giver, and how many of those are left.
 data Spread { holders: Set<WorkerId>, links: List<Link> = [], left: Int = 0 }
 
-// The mirrors that a move adds, and then how far it leaves the giver from giving up a replica.
+// The mirrors that a move adds, and then how many links its endpoints have on the giver. The fewer
+// those are, the sooner later moves free a replica.
 type Cost = (Int, Int)
 
 data Candidate { move: Move, cost: Cost }
@@ -23,6 +24,13 @@ type Outlook {
   spreads: Map<Endpoint, Spread>,
   // Each link that's staying is in here, with no more mirrors than it would now add.
   queue: Heap<Candidate> = Heap(),
+}
+  claim every _, room in @room { room > 0 }
+
+spec fn Outlook.room_on(self, worker: WorkerId) -> Int { @room.get(worker) else 0 }
+
+spec fn Outlook.can_send(self, move: Move) -> Bool {
+  @staying.has(move.link) and @room.has(move.to)
 }
 
 pub fn moves(links: [Link], rosters: Rosters, offers: [Offer], excess: Size) -> List<Move> {
@@ -39,6 +47,13 @@ pub fn moves(links: [Link], rosters: Rosters, offers: [Offer], excess: Size) -> 
   var chosen = List<Move>()
   for link in links { outlook.enqueue(link) }
   while chosen.size < excess {
+    invariant are_moves_of(chosen, links)
+    invariant every link in outlook.staying { links.has(link) }
+    invariant every move in chosen { not outlook.staying.has(move.link) }
+    invariant every worker: WorkerId {
+      sent_to(chosen, worker) + outlook.room_on(worker) <= offered_by(offers, worker)
+    }
+
     move = outlook.cheapest()
     outlook.send(move)
     chosen.push(move)
@@ -64,6 +79,10 @@ fn spreads_of(links: [Link], rosters: Rosters) -> Map<Endpoint, Spread> {
 // A link would go to the taker that holds more of its endpoints, and then to the one with the most
 // room. Returns none if all the room is used.
 fn Outlook.candidate(self, link: Link) -> Candidate? {
+  claim if result is some(candidate) {
+    candidate.move.link == link and @room.has(candidate.move.to)
+  }
+
   (seeker, vacancy) = (@spreads[:seeker(link.seeker)], @spreads[:vacancy(link.vacancy)])
   (added, _, to) = try @room
     .map((taker, room) => {
@@ -79,6 +98,8 @@ fn Outlook.enqueue(edit self, link: Link) {
 }
 
 fn Outlook.cheapest(edit self) -> Move {
+  claim @can_send(result) and identical(self, Outlook { ..old self, queue: @queue })
+
   loop {
     queued = @queue.pop(is_cheaper) else panic("the excess is no more than the load")
     if not @staying.has(queued.move.link) { continue }
@@ -91,6 +112,15 @@ fn Outlook.cheapest(edit self) -> Move {
 }
 
 fn Outlook.send(edit self, move: Move) {
+  proved require @can_send(move)
+  claim every link: Link {
+    @staying.has(link) == (link != move.link and (old @staying).has(link))
+  }
+
+  claim every worker: WorkerId {
+    @room_on(worker) == (old self).room_on(worker) - Int(worker == move.to)
+  }
+
   @staying.swap_remove(move.link)
   @room[move.to] -= 1
   if @room[move.to] == 0 { @room.swap_remove(move.to) }
