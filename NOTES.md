@@ -30,7 +30,8 @@ None.
 ### Links that end and change
 - Lines apply in order, to generated links too. A removed pair or a closed number can be linked again.
 - It's a mistake to unlink or refit a pair that isn't linked at that line, to give a range that runs
-  backward or mixes kinds, or to close what has no link at all.
+  backward or mixes kinds, or to close what has no link at all. A range's ends have to be numbers that
+  `link` would take, which go up to 9223372036854775807.
 - Only the difference between two rounds counts. A pair that's linked in both is the same link, stays on
   its worker unless another rule moves it, and is refitted if its fit differs. One that's linked only in
   the earlier round is removed, and one that comes and goes between them leaves no trace.
@@ -42,7 +43,8 @@ None.
   both refitted and recovered.
 - A worker that's left above the limit gives exactly its excess to workers with room, even with
   `--keep-mirrors`. Such workers take turns, lowest number first. Each picks one link at a time, the one
-  that adds the fewest mirrors, which isn't always the best set. After a join, evening out does this job.
+  that adds the fewest mirrors, without seeing where earlier turns sent theirs. That isn't always the best
+  set. After a join, evening out does this job. The report calls both "evening out the loads".
 - The `changes` line is printed only in a round with a removed or refitted link.
 
 ### The rest

@@ -2,8 +2,9 @@
 
 Simulates workers that score a job board's graph of seekers and vacancies. Each link lives on one
 worker. An endpoint that's used on several has one master, and mirrors on the rest. The workers place
-arriving links, move links to shed mirrors, and carry on as machines join or fail, over a network that
-delays, reorders, loses and repeats packets. The same script and options always give the same output.
+arriving links, remove and refit them, move them to shed mirrors, and carry on as machines join or fail,
+over a network that delays, reorders, loses and repeats packets. The same script and options always give
+the same output.
 
 ## Running it
 
@@ -17,6 +18,10 @@ delays, reorders, loses and repeats packets. The same script and options always 
 | Command | What happens |
 |-|-|
 | `link s1 v2 80` | Seeker 1 is linked to vacancy 2, with a fit of 80 (from 1 to 100). |
+| `unlink s1 v2` | That link is removed. |
+| `refit s1 v2 40` | Its fit becomes 40. |
+| `close v2`, `close s1` | Every link of that endpoint is removed. |
+| `close s1 to s500` | So is every link of a range of seekers or vacancies, ends included. It has to find at least one. |
 | `generate 3000 1500` | 3000 new seekers each make up to 6 links among vacancies 1 to 1500. The lowest numbers are very popular. |
 | `join` | An empty worker joins, with the next number. There are 4 at first, w1 to w4, unless `--workers` says otherwise. |
 | `fail w2`, `fail w2 at 150` | The worker crashes, at once or 150 ticks after the next round starts. |
@@ -40,29 +45,36 @@ for 2000 of them takes 8 million packets and 1 GB.
         v1        1468765  915 links, master w5, 3 mirrors
 
 Links are *placed* when they're new, *recovered* from a dropped worker, or *moved* between workers.
-*Entries* are what the packets carried: links, news of who holds what, partial scores for masters,
-updates for mirrors, and results for the board. Each mirror costs one partial and one update a round,
-unless they have to be sent again. The three highest scores are listed, and `--top N` or `--all` lists more.
+If any link of the round before is gone or has another fit, a line such as `changes  3 removed, 1 refitted`
+follows. Only the difference between the two rounds counts.
+
+*Entries* are what the packets carried: links and changes to them, news of who holds what, partial scores
+for masters, updates for mirrors, and results for the board. Each mirror costs one partial and one update a
+round, unless they have to be sent again. `--brief` leaves out the `traffic` and `entries` lines, for
+comparing runs. The three highest scores are listed, and `--top N` or `--all` lists more.
 
 A score starts at 10000. In each round, an endpoint splits its score among its links in proportion to
 their fit, rounding each part down. Its new score is 1500, plus 85% of what its links bring it, rounded
 down. Points flow back and forth between seekers and vacancies, so scores swing at first and settle
-over a few dozen rounds.
+over a few dozen rounds. An endpoint with no links has no score, and starts again if it returns.
 
 ## How a round works
 
 The board calls numbered steps (src/board.stet), and the workers do them (src/work.stet). The messages
 are in src/protocol.stet.
 
-1. **Even out.** If a worker has joined, those above an even share give their excess to those below.
-2. **Shed.** Half the workers send links to the other half where there's room and that leaves fewer
+1. **Revise.** The board tells each worker which of its links have been removed or refitted.
+2. **Even out or trim.** If a worker has joined, those above an even share give their excess to those
+   below. Otherwise any that are above the limit take turns to give just their excess to those with room,
+   each time picking the link that adds the fewest mirrors.
+3. **Shed.** Half the workers send links to the other half where there's room and that leaves fewer
    mirrors. Then the halves swap.
-3. **Place.** Workers take turns to place waves of new and recovered links. Among workers with room, a
+4. **Place.** Workers take turns to place waves of new and recovered links. Among workers with room, a
    link prefers one that holds both endpoints, then one that holds an endpoint that isn't popular, and
    then the lightest. So it's the popular endpoints that get mirrored.
-4. **Appoint.** Each endpoint's home, a worker chosen by a hash, makes the holder with the most of its
+5. **Appoint.** Each endpoint's home, a worker chosen by a hash, makes the holder with the most of its
    links the master.
-5. **Score.** Mirrors send partial scores to masters, who send new scores back, and to the board.
+6. **Score.** Mirrors send partial scores to masters, who send new scores back, and to the board.
 
 If a worker falls silent, the board drops it. The others go back to how the last round left them, and
 the round starts over.
@@ -76,13 +88,14 @@ That each step of a worker calls the right one of these functions is only tested
 
 | Rule | What's proved | Where the proof stops |
 |-|-|-|
-| 1: moves | No step of a worker loses or copies a link. Each one that it had or was sent is afterward with it or in its mail. A worker has a replica of just the endpoints of its links, with the right count and fit. Evening out and shedding pick only the giver's own links, and none twice. | That a step is given its mail, that its own is sent and gets there, and that the workers undo an abandoned try, are only tested. |
+| 1: moves | No step of a worker loses or copies a link. Each one that it had or was sent is afterward with it or in its mail, unless its mail removes that link or replaces it with a refitted one. A worker has a replica of just the endpoints of its links, with the right count and fit. Evening out, trimming and shedding pick only the giver's own links, and none twice. | That a step is given its mail, that its own is sent and gets there, and that the workers undo an abandoned try, are only tested. |
+| 1: changes | Before a round, the ledger applies the last word on each pair. It keeps no removed link and no earlier fit. Every other link stays with its worker, or still waits for one, and a pair that's linked again doesn't do both. Each link of the last round that differs makes one revision, which is in the mail of each try's first step, for its worker alone, unless that has been dropped. | That the ledger is told of each change and applies them before each round, and that a script's lines make the right changes, are only tested. So are the counts in the report. |
 | 1: recovery | The agenda of each try at a round hands out every new link and every link of a dropped worker once, and no other. The ledger supplies them with the last published scores. A finished round records each link with the worker that reported gaining it, or else where it was. | The order of the steps, and that the workers report what they gained, are only tested, beyond the checks below. |
 | 1: mail | A mailbox makes one batch of the mail for each other node, and offers it for sending until it's acknowledged or the step ends. It hands over each batch that it has filed for the previous step once, and forgets it. An acknowledgment names the step of the batch that it's for. A worker does no work for a repeated or stale call, and only says that it's done when no batch is left to send. | That the board waits for every batch before the next step is only tested. |
 | 1, 2: scoring | A worker's partial scores have the points and the count of each link that it's given, once at each end. Adding one credits both to its own endpoint, and both totals are the same however the links are divided. A worker mails the points of all its links, once, to the masters that its rosters name. | That its scores and rosters are up to date, that the mail arrives, and the new score are checked in every round. |
 | 3 | Going by what it knows, a placer picks a worker with room, and one that holds both endpoints if any with room does. It counts the link in that worker's load and at both endpoints, and changes nothing else. | That it's told the true loads and holders, and that the link then goes where it chose, are only tested. |
 | 4 | A roster has exactly the holders, links and fit that its home has on record. Its master is the holder with the most links, at least one, and then the lowest number. | That the record is up to date and reaches every holder is only tested. |
-| 5 | The limit is an even share plus the slack, and leaves room for every link. A placer sends no worker more than it has room for. A taker offers no more room than it has, and no giver sends it more than it was offered. If all even out from the same loads, each gives just its excess, and nobody ends above an even share. | That the loads and offers they go by are the true ones is only tested. The limit itself is checked in every round. |
+| 5 | The limit is an even share plus the slack, and leaves room for every link. A placer sends no worker more than it has room for. A taker offers no more room than it has, and no giver sends it more than it was offered. If all even out from the same loads, each gives just its excess, and nobody ends above an even share. Otherwise each worker that's on record as above the limit has one turn to trim on the agenda, and a turn that finishes leaves it exactly at the limit. | That the loads and offers they go by are the true ones is only tested, as are that a turn is offered enough room and that it adds few mirrors. The limit itself is checked in every round. |
 | 6 | Both passes of shedding are on the agenda of every round that has links from an earlier one, unless mirrors are kept. A pass leaves at least one mirror fewer for each worker that moves anything, though they all choose at once, each from its own rosters. | It supposes that listed holders really hold their endpoints, that no link goes to a giver, and that the chosen moves are made. Those are only tested in a whole run, as is that shedding finds any moves at all. |
 
 **Checked in every round,** by stopping the program. Claims keep each check in its function, and don't
@@ -90,17 +103,20 @@ show that it always passes.
 - Every score equals a single machine's. That version is itself only tested, against rounds worked by hand.
 - Only an endpoint's master scores it, and the board never gets two results for it.
 - The number of links counted is right for each endpoint and in all.
-- A worker is never given a link that it has, or told to send one that it hasn't.
+- A worker is never given a link that it has, or told to send, remove or refit one that it hasn't.
 - No worker scores with more links than the limit.
 - Every link ends the round on record with a worker that hasn't been dropped, and no two report gaining it.
 
 **Only tested:** the protocol as a whole.
-- Generated runs with loss, repeats, joins, crashes and stalls look inside the workers for all six rules.
-  They judge each pass of shedding by itself, in every round.
-- A worker is failed at each tick of a round. Stalled workers are seen to wake up and send stale links,
-  scores and results, and the outcome is the same as if they never had.
+- Generated runs with loss, repeats, joins, crashes, stalls, removals and refits look inside the workers
+  for all six rules. They judge each pass of shedding by itself, in every round.
+- A worker is failed at each tick of a round, and of one in which the limit falls. Stalled workers are seen
+  to wake up and send stale links, scores and results, and the outcome is the same as if they never had.
+- Each link that trimming picks is compared with every other move that it could have made, on small graphs.
 - The board's patience is tested to the tick, with several workers falling silent at different times.
 - That every worker gets its turn to shed is tested for up to 17 workers.
 - Scripts and the report are only tested too.
 
 Four rounds of 3.3 million links on 16 workers, with a join and a crash, took a minute and 2.9 GB.
+On a million links, 120,000 lines of changes made no measurable difference. Closing half of the links on
+1000 workers, so that many had to trim, added 5 to 8 seconds.
