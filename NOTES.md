@@ -1,7 +1,10 @@
 # Notes
 
 ## Open questions about the spec
-None.
+- Should a pinned worker be master of an endpoint when it holds none of its links? The ticket on pins
+  chooses it ahead of the others, but rule 4 says that a master holds a link, and a pin can't move one
+  there. Rule 4 is kept: the usual choice is made, with no mark or warning, and the pin waits. So a pin
+  mostly helps with popular endpoints, which nearly every worker holds.
 
 ## Rules that must always hold
 1. Every link counts exactly once in every round, at its latest fit, and a removed link never counts
@@ -12,6 +15,9 @@ None.
 4. Each endpoint has exactly one master in a round, and that master still holds one of its links.
 5. No worker scores a round with more links than the limit, however far that falls.
 6. Moving links to shed mirrors never leaves more mirrors than there were.
+7. A pin lasts until it's replaced or unpinned, whatever is lost or repeated and however the workers
+   change.
+8. A pin never changes a score.
 
 ## Other rules that a user would notice
 
@@ -47,6 +53,22 @@ None.
   set. After a join, evening out does this job. The report calls both "evening out the loads".
 - The `changes` line is printed only in a round with a removed or refitted link.
 
+### Pins
+- From the next round, an endpoint's pinned worker is its master in each round in which it holds one of
+  its links, however few. The list of scores then marks it `(pinned)`. In other rounds the usual choice
+  is made.
+- Lines apply in order, and a later pin of an endpoint replaces the earlier one. Only the difference
+  between two rounds counts, so repeating a pin changes nothing.
+- A pin doesn't put its endpoint in a round. It waits for the first link, and outlasts the last.
+- It's a mistake to pin to a worker that hasn't joined by that line, or to unpin what isn't pinned at it.
+- A worker that has failed or stalled can still be pinned to. A pin to a dropped worker has no effect,
+  but stays until it's replaced or unpinned.
+- Pins play no part in placing or moving links, so shedding can take a pinned worker's last link of the
+  endpoint. They do change the traffic, and so what a tick such as `fail w2 at 150` falls on, and which
+  packets are lost.
+- Each pin that's new, replaced or gone is one directory entry for its endpoint's home. When the workers
+  change, every pin is sent again.
+
 ### The rest
 - The whole script is read first, so a mistake in it stops the run before any round. It has to end
   with a `round`, unless it's empty.
@@ -67,6 +89,7 @@ None.
 - When mirrors are shed, a worker's room is split evenly among those that give to it, and they take
   turns at what's left over. A mirror stays if its links don't all fit in one such part.
 - An endpoint is popular once it has more than two links for each worker.
-- A tie for master goes to the lowest worker. Equal scores are listed vacancies first, then by number.
+- Unless a pin decides it, a tie for master goes to the lowest worker.
+- Equal scores are listed vacancies first, then by number.
 - Traffic includes what's sent again and what's sent in an abandoned try at a round, but not what a
   worker sends to itself.
