@@ -4,6 +4,7 @@ import ./graph { Amendment, Link }
 import ./ledger { Changes, Ledger, Reports }
 import ./mailbox { Mail, Mailbox }
 import ./network
+import ./pins { Pin, Pinned }
 import ./plan { Plan, WorkerId }
 import ./protocol { Entry, Packet, Task, board_address }
 import ./shard { Parcel }
@@ -36,15 +37,20 @@ type Attempt {
   reports: Reports = Reports(),
 }
 
+// The pins that the last finished round left in the directory, and the members that it had.
+data Told { pins: Pinned = Map(), members: List<WorkerId> = [] }
+
 pub data Outcome { plan: Plan, changes: Changes, dropped: List<Dropped> }
 
 pub type Board {
   policy: Policy,
   pub readonly members: List<WorkerId>,
   pub readonly ledger: Ledger = Ledger(),
+  pub readonly pins: Pinned = Map(),
   pub readonly deadline: Int = 0,         // When to call `time_out`.
   pub readonly outcome: Outcome? = none,  // This is none until the latest round has finished.
   round: Int = 0,
+  told: Told = Told {},
   newcomers: Set<WorkerId> = Set(),          // The members that haven't finished a round yet.
   silences: Map<WorkerId, Silence> = Map(),  // One for each member. They outlast an attempt.
   dropped: List<Dropped> = [],
@@ -66,6 +72,12 @@ pub fn Board.amend(edit self, amendment: Amendment) {
   require @attempt is none
 
   @ledger.amend(amendment)
+}
+
+pub fn Board.set_pin(edit self, pin: Pin) {
+  require @attempt is none
+
+  pins.apply(edit @pins, pin)
 }
 
 pub fn Board.admit(edit self, worker: WorkerId) {
@@ -149,11 +161,15 @@ fn Board.agenda(self, plan: Plan) -> List<Order> {
       == Int(@newcomers.is_empty() and @ledger.load(worker) > plan.limit)
   }
 
-  // The revisions go out first, so they're read before any link moves.
-  claim result.first() is some(first)
-    and every to: WorkerId { first.mail.to(to) == @revisions_for(to) }
+  // The revisions and pins go out first, so they're read before any link moves or any master is
+  // appointed.
+  claim result.first() is some(first) and every to: WorkerId {
+    first.mail.to(to) == @revisions_for(to) + @pins_for(plan, to)
+  }
 
-  var orders: List<Order> = [Order { task: :begin(plan), mail: @mail_revisions() }]
+  var news = @mail_revisions()
+  @post_pins(plan, edit news)
+  var orders: List<Order> = [Order { task: :begin(plan), mail: news }]
   if not @ledger.revisions.is_empty() { orders += steps([:announce, :appoint]) }
 
   // Evening out leaves nobody above an even share, which is within the limit.
@@ -205,6 +221,25 @@ fn Board.mail_revisions(self) -> Mail {
   }
 
   mail
+}
+
+// The pins that the homes lack. Any change of members empties their directories, and then that's
+// all of them.
+fn Board.untold_pins(self) -> List<Pin> {
+  if @members != @told.members { return pins.differences(Map(), @pins) }
+  pins.differences(@told.pins, @pins)
+}
+
+spec fn Board.pins_for(self, plan: Plan, worker: WorkerId) -> [Entry] {
+  @untold_pins().filter(pin => plan.home(pin.endpoint) == worker).map(pin => Entry.pin(pin))
+}
+
+// Every try sends these again too.
+fn Board.post_pins(self, plan: Plan, edit mail: Mail) {
+  claim mail.has_same_links(old mail)
+  claim every to: WorkerId { mail.to(to) == (old mail).to(to) + @pins_for(plan, to) }
+
+  for pin in @untold_pins() { mail.post(plan.home(pin.endpoint), :pin(pin)) }
 }
 
 // The workers above the limit take turns, so each can choose from all the room that's left.
@@ -304,5 +339,6 @@ fn Board.publish(edit self) {
   var attempt = @attempt.take() else panic("a round is under way")
   changes = @ledger.commit(take attempt.reports, @members)
   @newcomers.clear()
+  @told = Told { pins: @pins, members: @members }
   @outcome = Outcome { plan: attempt.plan, changes, dropped: replace(edit @dropped, []) }
 }

@@ -3,6 +3,7 @@ import random
 import ./board { Board, Outcome, Policy }
 import ./graph { Amendment, Link }
 import ./network { Faults, Network, Traffic }
+import ./pins { Pin }
 import ./plan { WorkerId }
 import ./protocol { Packet, board_address }
 import ./worker { Worker }
@@ -42,6 +43,8 @@ pub fn Cluster.new(setup: Setup) -> Cluster {
 pub fn Cluster.add_link(edit self, link: Link) { @board.add_link(link) }
 
 pub fn Cluster.amend(edit self, amendment: Amendment) { @board.amend(amendment) }
+
+pub fn Cluster.set_pin(edit self, pin: Pin) { @board.set_pin(pin) }
 
 // Adds an empty worker, which takes the next number.
 pub fn Cluster.join(edit self) {

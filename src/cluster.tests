@@ -12,6 +12,7 @@ type Trial {
   cluster: Cluster,
   sheds_mirrors: Bool,
   links: List<Link> = [],
+  pins: List<Pin> = [],  // Every pin and unpin so far, in order.
   scores: Scores = Map(),
   witness: Witness = Witness {},  // What it saw of the latest round.
 }
@@ -108,6 +109,11 @@ fn Trial.amend_where(edit self, fit: Fit?, is_chosen: fn(Link) -> Bool) {
   for link in @links.filter(is_chosen) { @amend(link.seeker, link.vacancy, fit) }
 }
 
+fn Trial.pin(edit self, endpoint: Endpoint, worker: WorkerId?) {
+  @pins.push(Pin { endpoint, worker })
+  @cluster.set_pin(Pin { endpoint, worker })
+}
+
 fn Trial.generate(edit self, seekers: Int, vacancies: Int) {
   var rng = random.new(@links.size)
   for link in generate.links(edit rng, 100 + @links.size, seekers, vacancies) { @add(link) }
@@ -145,6 +151,7 @@ fn Trial.round(edit self) -> ignorable Round {
   @scores = single_machine.score_round(@links, @scores)
   expect @cluster.board.ledger.scores() == @scores
   @expect_changes(before, round.outcome)
+  @expect_chosen_masters()
   @expect_preferred_workers(before, round.outcome.plan.limit)
   if not @sheds_mirrors and round.outcome.plan.members.all(id => members_before?.has(id) == true) {
     expect round.outcome.changes.moved == @excess(before, round.outcome.plan)
@@ -215,6 +222,27 @@ fn Trial.expect_preferred_workers(self, before: Before, limit: Int) {
     if not before.has(link.pair()) { expect best.is_empty() or best.has(owner) }
     loads[owner] += 1
     for end in link.ends() { held.add((owner, end)) }
+  }
+}
+
+fn Trial.master(self, endpoint: Endpoint) -> WorkerId {
+  @cluster.board.ledger.results[endpoint].master
+}
+
+// The master is the worker of the latest pin if that has a link, or else the one with the most.
+fn Trial.expect_chosen_masters(self) {
+  var owners = Map<Endpoint, List<WorkerId>>()
+  for link, id in @cluster.board.ledger.owners {
+    for end in link.ends() { owners.get_or_insert(end, []).push(id) }
+  }
+
+  for end, ids in owners {
+    if @pins.last_where(pin => pin.endpoint == end)?.worker is some(pinned) and ids.has(pinned) {
+      expect @master(end) == pinned
+    } else {
+      expect @master(end)
+        == @cluster.board.members.min_by(id => (-ids.count(other => other == id), id))
+    }
   }
 }
 
@@ -628,21 +656,24 @@ test "the rules hold as links end and change, whatever the network and the machi
   seed: u32,
 ) {
   var run = trial(1 + extra_workers, Faults { loss, repeats }, seed, u16(10 * slack), sheds_mirrors)
-  for at in 0..25 by 2 {
-    run.add(Link { seeker: at / 5, vacancy: at % 5, fit: 1 + at })
-  }
-
+  run.add_grid()
   run.round()
-  for change in changes {
-    match change {
-      :other(event) => run.apply(event)
-      :amend(seeker, vacancy, fit) => run.amend(seeker, vacancy, fit)
-      :amend_vacancy(vacancy, fit) => run.amend_where(fit, link => link.vacancy == vacancy)
-      :empty_worker(other) => run.empty(1 + other)
-    }
-  }
-
+  for change in changes { run.change(change) }
   run.round()
+}
+
+// Links every other pair of the seekers and vacancies that a Change can name.
+fn Trial.add_grid(edit self) {
+  for at in 0..25 by 2 { @add(Link { seeker: at / 5, vacancy: at % 5, fit: 1 + at }) }
+}
+
+fn Trial.change(edit self, change: Change) {
+  match change {
+    :other(event) => @apply(event)
+    :amend(seeker, vacancy, fit) => @amend(seeker, vacancy, fit)
+    :amend_vacancy(vacancy, fit) => @amend_where(fit, link => link.vacancy == vacancy)
+    :empty_worker(other) => @empty(1 + other)
+  }
 }
 
 // Removes every link that the last round left on a worker.
@@ -694,4 +725,119 @@ test "every link can be removed, and linked again" {
   for link in links { run.add(link) }
   run.round()
   expect run.cluster.board.ledger.scores() == single_machine.score_round(links, Map())
+}
+
+// A pin is to worker 1 to 5, whether or not that's a member.
+type Line = change(Change) | pin_seeker(Few, Few?) | pin_vacancy(Few, Few?) | round
+
+fn Trial.follow(edit self, line: Line) {
+  match line {
+    :change(change) => @change(change)
+    :pin_seeker(id, other) => @pin(:seeker(id), other.map(number => 1 + number))
+    :pin_vacancy(id, other) => @pin(:vacancy(id), other.map(number => 1 + number))
+    :round => @round()
+  }
+}
+
+test "the rules hold as pins come and go, whatever the network and the machines do" (
+  lines: List<Line>,
+  extra_workers: Few,
+  slack: Few,
+  sheds_mirrors: Bool,
+  loss: Loss,
+  repeats: network.Percent,
+  seed: u32,
+) {
+  var run = trial(1 + extra_workers, Faults { loss, repeats }, seed, u16(10 * slack), sheds_mirrors)
+  run.add_grid()
+  for id in 0..5 { run.pin(:vacancy(id), 1 + id) }
+  for line in lines { run.follow(line) }
+  run.round()
+}
+
+test "pins change no score, and no link's worker" (
+  lines: List<Line>,
+  extra_workers: Few,
+  slack: Few,
+  sheds_mirrors: Bool,
+) {
+  var plain = trial(1 + extra_workers, slack: u16(10 * slack), sheds_mirrors: sheds_mirrors)
+  plain.add_grid()
+  var pinned = copy plain
+  for id in 0..5 { pinned.pin(:vacancy(id), 1 + id) }
+  for line in lines + [:round] {
+    // Pins change the traffic, so only an outage that strikes at once is in the same round of both.
+    step = match line {
+      :change(:other(:outage(other, mishap, _))) => Line.change(:other(:outage(other, mishap, 0)))
+      else => line
+    }
+
+    pinned.follow(step)
+    if step is :change(_) | :round { plain.follow(step) }
+    expect pinned.cluster.board.ledger.owners == plain.cluster.board.ledger.owners
+    expect pinned.cluster.board.ledger.scores() == plain.cluster.board.ledger.scores()
+  }
+}
+
+test "a worker may crash or stall at any tick of a round in which pins change" {
+  var before = trial(4, Faults { loss: 10, repeats: 20 }, slack: 0, sheds_mirrors: false)
+  before.generate(16, 4)
+  for id in 1..=3 { before.pin(:vacancy(id), 4) }
+  before.round()
+  before.pin(:vacancy(2), 3)
+  before.pin(:vacancy(3), none)
+  before.pin(:vacancy(4), 2)
+  if each(false, true) { before.cluster.join() }
+  var undisturbed = copy before
+  ticks = undisturbed.round().ticks
+  expect [1, 2, 4].map(id => undisturbed.master(:vacancy(id))) == [4, 3, 2]
+  mishap = each(Mishap.all)
+  for after in 0..=ticks {
+    var run = copy before
+    worker = 1 + after % 4
+    run.cluster.schedule(Outage { worker, mishap, after })
+    dropped = run.round().outcome.dropped + run.round().outcome.dropped
+    expect dropped.map(drop => drop.worker) == [worker]
+  }
+}
+
+test "a pin outlasts every home that it's had" {
+  var run = trial(2, Faults { loss: 20, repeats: 20 }, slack: 0)
+  for seeker in 1..=24 { run.add(Link { seeker, vacancy: 1, fit: 5 }) }
+  run.pin(:vacancy(1), 2)
+  var homes = Set<WorkerId>()
+  for newcomer in 3..=8 {
+    run.cluster.join()
+    homes.add(run.round().outcome.plan.home(:vacancy(1)))
+    expect run.master(:vacancy(1)) == 2
+    if newcomer > 4 {
+      run.cluster.schedule(Outage { worker: newcomer - 2, mishap: :crash })
+    }
+  }
+
+  expect homes.size > 2
+}
+
+test "a pin that's repeated or taken back leaves no trace, even in the traffic" {
+  var plain = trial(3, Faults { loss: 10, repeats: 10 })
+  plain.generate(20, 6)
+  plain.pin(:vacancy(1), 2)
+  plain.round()
+  var busy = copy plain
+  busy.pin(:vacancy(1), none)
+  busy.pin(:vacancy(1), 2)
+  busy.pin(:vacancy(1), 2)
+  busy.pin(:vacancy(2), 3)
+  busy.pin(:vacancy(2), none)
+  expect busy.round() == plain.round()
+}
+
+test "a pin costs one directory entry, and isn't sent again while the workers stay the same" {
+  var run = trial(3)
+  run.round()
+  run.pin(:vacancy(1), 2)
+  expect run.round().traffic.directory == 1
+  expect run.round().traffic.directory == 0
+  run.pin(:vacancy(1), none)
+  expect run.round().traffic.directory == 1
 }

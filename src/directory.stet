@@ -1,7 +1,7 @@
 // One worker's part of the directory, which says who holds each endpoint. An endpoint is listed on
 // just one worker, its home, so just one worker appoints its master.
 import ./graph { Endpoint }
-import ./pins { Pin }
+import ./pins { Pin, Pinned }
 import ./plan { WorkerId }
 import ./shard { Holding }
 
@@ -12,7 +12,7 @@ data Holder { worker: WorkerId, holding: Holding }
 
 pub type Directory {
   holders: Map<Endpoint, List<Holder>> = Map(),
-  pub readonly pins: Map<Endpoint, WorkerId> = Map(),  // These needn't have any holders.
+  pub readonly pins: Pinned = Map(),  // These needn't have any holders.
   changed: Set<Endpoint> = Set(),
 }
   // A holder is listed once, and only while it has a link.
@@ -59,11 +59,7 @@ pub fn Directory.set_pin(edit self, pin: Pin) {
 
   claim identical(@holders, old @holders)
 
-  match pin.worker {
-    some(worker) => @pins[pin.endpoint] = worker
-    none => @pins.swap_remove(pin.endpoint)
-  }
-
+  pins.apply(edit @pins, pin)
   @changed.add(pin.endpoint)
 }
 

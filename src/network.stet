@@ -28,7 +28,7 @@ pub data Traffic {
 fn Traffic.count(edit self, entry: Entry) {
   match entry {
     :arrival(_) | :link(_) | :revision(_) => @links += 1
-    :lookup(_) | :found(_, _) | :load(_) | :room(_) | :holding(_, _) | :roster(_, _) =>
+    :lookup(_) | :found(_, _) | :load(_) | :room(_) | :holding(_, _) | :pin(_) | :roster(_, _) =>
       @directory += 1
     :partial(_, _) => @partials += 1
     :score(_, _) => @updates += 1

@@ -1,6 +1,34 @@
-// Which worker has been asked for as an endpoint's master.
+// The workers that have been asked for as masters. The board keeps these, since it never fails, and
+// tells each endpoint's home.
 import ./graph { Endpoint }
 import ./plan { WorkerId }
 
 // Pins an endpoint to a worker, or unpins it if there's no worker.
 pub data Pin { endpoint: Endpoint, worker: WorkerId? }
+
+pub type Pinned = Map<Endpoint, WorkerId>
+
+pub fn apply(edit pinned: Pinned, pin: Pin) {
+  // It replaces or ends that endpoint's pin, and no other.
+  claim every end: Endpoint {
+    pinned.get(end) == if end == pin.endpoint { pin.worker } else { (old pinned).get(end) }
+  }
+
+  match pin.worker {
+    some(worker) => pinned[pin.endpoint] = worker
+    none => pinned.swap_remove(pin.endpoint)
+  }
+}
+
+// What a directory that has the pins `was` has to be told, to have the pins `now`.
+pub fn differences(was: Pinned, now: Pinned) -> List<Pin> {
+  // Every pin that differs is there, and no other. None is out of date, so their order can't
+  // matter.
+  claim every pin: Pin {
+    result.has(pin) == (pin.worker == now.get(pin.endpoint) and pin.worker != was.get(pin.endpoint))
+  }
+
+  gone = was.keys().filter(endpoint => not now.has(endpoint))
+  fresh = now.keys().filter(endpoint => was.get(endpoint) != now.get(endpoint))
+  (gone + fresh).map(endpoint => Pin { endpoint, worker: now.get(endpoint) })
+}

@@ -6,6 +6,7 @@
 // worker is done, the board starts the next step.
 import ./directory { Roster }
 import ./graph { Endpoint, Link, Revision }
+import ./pins { Pin }
 import ./plan { Plan, WorkerId }
 import ./scoring { Partial }
 import ./shard { Holding, Parcel }
@@ -17,7 +18,7 @@ pub type Address = Int
 pub const board_address = 0
 
 pub type Task =
-  | begin(Plan)        // The board also tells each worker which of its links have been revised.
+  | begin(Plan)        // The board also tells each worker of its revised links and its pins.
   | share_loads        // Workers tell each other how many links they hold.
   | balance            // Those above an even share send their excess to those below it.
   | relieve(WorkerId)  // Those with room offer all of it to that worker, which is above the limit.
@@ -47,6 +48,7 @@ pub type Entry =
   | load(Int)
   | room(Int)
   | holding(Endpoint, Holding)
+  | pin(Pin)  // for the endpoint's home
   | roster(Endpoint, Roster)
   | partial(Endpoint, Partial)
   | score(Endpoint, Int)

@@ -102,6 +102,7 @@ fn Work.read(edit self, letters: [Letter]) -> Input {
         }
         :revision(revision) => @shard.revise(revision)
         :holding(endpoint, holding) => @directory.record(endpoint, letter.from, holding)
+        :pin(pin) => @directory.set_pin(pin)
         :roster(endpoint, roster) => @rosters[endpoint] = roster
         :score(endpoint, score) => @shard.set_score(endpoint, score)
         :lookup(endpoint) => input.lookups.push((letter.from, endpoint))
@@ -117,7 +118,8 @@ fn Work.read(edit self, letters: [Letter]) -> Input {
   input
 }
 
-// The homes depend on the members, so any change to those rebuilds the directory from the holdings.
+// The homes depend on the members, so any change to those rebuilds the directory from the holdings,
+// and from the pins, which the board then sends again.
 fn Work.begin(edit self, plan: Plan, edit mail: Mail) {
   members_changed = plan.members != @plan.members
   @plan = plan
