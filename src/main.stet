@@ -50,6 +50,7 @@ fn run(commands: [Command], options: Options) {
         cluster.amend(amendment)
         reference.amend(amendment)
       }
+      :pin(pin) => cluster.set_pin(pin)
       :join => cluster.join()
       :outage(outage) => cluster.schedule(outage)
       :rounds(count) => for _ in 0..count { run_round(edit cluster, edit reference, options) }
@@ -66,7 +67,7 @@ fn run_round(edit cluster: Cluster, edit reference: SingleMachine, options: Opti
   ledger = cluster.board.ledger
   if ledger.scores() != reference.scores { panic("the scores differ from a single machine's") }
   top = if options.all { ledger.results.size } else { options.top }
-  io.write_stdout(report.describe(round, ledger, top, options.brief))
+  io.write_stdout(report.describe(round, ledger, cluster.board.pins, top, options.brief))
 }
 
 fn report_error(exit_code: u8, message: Str) -> u8 {

@@ -1,13 +1,14 @@
 // The text that the command prints for each round.
 import ./cluster { Round }
 import ./ledger { Ledger }
+import ./pins { Pinned }
 import ./protocol { Task }
 
 // Lists the `top` highest scores, which the caller has compared with a single machine's.
-pub fn describe(round: Round, ledger: Ledger, top: Size, is_brief: Bool) -> Text {
+pub fn describe(round: Round, ledger: Ledger, pinned: Pinned, top: Size, is_brief: Bool) -> Text {
   var lines = dropped_lines(round) + link_lines(round, ledger)
   if not is_brief { lines += traffic_lines(round) }
-  lines += score_lines(ledger, top)
+  lines += score_lines(ledger, pinned, top)
   "{headline(round, ledger)}\n{lines.join("\n")}\n"
 }
 
@@ -66,7 +67,7 @@ fn traffic_lines(round: Round) -> List<Text> {
 }
 
 // Ties go to vacancies, and then to the lower number.
-fn score_lines(ledger: Ledger, top: Size) -> List<Text> {
+fn score_lines(ledger: Ledger, pinned: Pinned, top: Size) -> List<Text> {
   ranked = ledger.results.entry_list().sorted_by(entry => match entry.key {
     :vacancy(id) => (-entry.value.verdict.score, 0, id)
     :seeker(id) => (-entry.value.verdict.score, 1, id)
@@ -76,7 +77,8 @@ fn score_lines(ledger: Ledger, top: Size) -> List<Text> {
   for entry in ranked.first_items(top) {
     verdict = entry.value.verdict
     score = "{verdict.score}".pad_start(10)
-    copies = "master w{entry.value.master}, {counted(verdict.mirrors, "mirror")}"
+    mark = if pinned.get(entry.key) == entry.value.master { " (pinned)" } else { "" }
+    copies = "master w{entry.value.master}{mark}, {counted(verdict.mirrors, "mirror")}"
     lines.push(
       "    {entry.key.label().pad_end(6)} {score}  {counted(verdict.links, "link")}, {copies}"
     )

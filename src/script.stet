@@ -2,13 +2,14 @@
 import random
 import ./cluster { Mishap, Outage }
 import ./generate
-import ./graph { Amendment, Fit, Id, Link, Pair }
+import ./graph { Amendment, Endpoint, Fit, Id, Link, Pair }
 import ./linked { Kind, Linked, Range }
+import ./pins { Pin }
 
-pub type Command = arrive(Link) | amend(Amendment) | join | outage(Outage) | rounds(Int)
+pub type Command = arrive(Link) | amend(Amendment) | pin(Pin) | join | outage(Outage) | rounds(Int)
 
 pub table Problem | message: Str {
-  unknown_command | "expected link, unlink, refit, close, generate, join, fail, stall or round"
+  unknown_command | "expected link, unlink, refit, close, generate, pin, unpin, join, fail, stall or round"
   bad_link        | "expected `link sN vN FIT`, with a fit from 1 to 100"
   repeated_link   | "that seeker and vacancy are already linked"
   bad_unlink      | "expected `unlink sN vN`"
@@ -20,6 +21,10 @@ pub table Problem | message: Str {
   nothing_closed  | "there's no link to close"
   bad_generate    | "expected `generate SEEKERS VACANCIES`, with counts of at least 1"
   no_more_ids     | "there are no numbers left to give out"
+  bad_pin         | "expected `pin sN wN` or `pin vN wN`"
+  not_joined      | "that worker hasn't joined"
+  bad_unpin       | "expected `unpin sN` or `unpin vN`"
+  not_pinned      | "that endpoint isn't pinned"
   bad_join        | "expected `join` alone, which adds one worker"
   bad_outage      | "expected `wN` or `wN at TICKS` after the command"
   no_such_worker  | "that worker hasn't joined, or has already failed"
@@ -32,6 +37,7 @@ pub data Mistake { line_number: Int, problem: Problem }
 type Parser {
   commands: List<Command> = [],
   linked: Linked = Linked(),
+  pinned: Set<Endpoint> = Set(),
   last_seeker: Id = 0,
   last_worker: Int,
   failed: Set<Int> = Set(),
@@ -63,6 +69,8 @@ fn Parser.add_line(edit self, words: [Str]) {
     "refit" => @add_refit(parse_link(operands) else fail Problem.bad_refit)
     "close" => @add_close(parse_range(operands))
     "generate" => @add_generated(operands)
+    "pin" => @add_pin(operands)
+    "unpin" => @add_unpin(operands)
     "join" => if operands.is_empty() { @add_join() } else { fail Problem.bad_join }
     "fail" => @add_outage(parse_outage(:crash, operands) else fail Problem.bad_outage)
     "stall" => @add_outage(parse_outage(:stall, operands) else fail Problem.bad_outage)
@@ -101,14 +109,35 @@ fn Parser.add_generated(edit self, operands: [Str]) {
   for link in generate.links(edit @rng, @last_seeker, seekers, vacancies) { @add_link(link) }
 }
 
+// The worker may have failed since it joined. The script can't tell whether it's been dropped yet.
+fn Parser.add_pin(edit self, operands: [Str]) {
+  [first, second] = operands else fail Problem.bad_pin
+  endpoint = parse_endpoint(first) else fail Problem.bad_pin
+  worker = parse_worker(second) else fail Problem.bad_pin
+  if not @has_joined(worker) { fail Problem.not_joined }
+  @pinned.add(endpoint)
+  @commands.push(:pin(Pin { endpoint, worker }))
+}
+
+fn Parser.add_unpin(edit self, operands: [Str]) {
+  [only] = operands else fail Problem.bad_unpin
+  endpoint = parse_endpoint(only) else fail Problem.bad_unpin
+  if not @pinned.swap_remove(endpoint) { fail Problem.not_pinned }
+  @commands.push(:pin(Pin { endpoint, worker: none }))
+}
+
+fn Parser.has_joined(self, worker: Int) -> Bool { 1 <= worker <= @last_worker }
+
 fn Parser.add_join(edit self) {
   @last_worker = @last_worker.checked_add(1) else fail Problem.no_more_ids
   @commands.push(:join)
 }
 
 fn Parser.add_outage(edit self, outage: Outage) {
-  has_joined = 1 <= outage.worker <= @last_worker
-  if not has_joined or not @failed.add(outage.worker) { fail Problem.no_such_worker }
+  if not @has_joined(outage.worker) or not @failed.add(outage.worker) {
+    fail Problem.no_such_worker
+  }
+
   @commands.push(:outage(outage))
 }
 
@@ -119,8 +148,10 @@ fn parse_outage(mishap: Mishap, operands: [Str]) -> Outage? {
     else => return none
   }
 
-  Outage { worker: try parse_number(try operands[0].strip_prefix("w")), mishap, after }
+  Outage { worker: try parse_worker(operands[0]), mishap, after }
 }
+
+fn parse_worker(word: Str) -> Id? { parse_number(try word.strip_prefix("w")) }
 
 fn parse_link(operands: [Str]) -> Link? {
   [_, _, fit] = operands else return none
@@ -144,14 +175,21 @@ fn parse_range(operands: [Str]) -> Range {
     else => fail Problem.bad_close
   }
 
-  (kind, first) = parse_endpoint(from) else fail Problem.bad_close
-  (last_kind, last) = parse_endpoint(to) else fail Problem.bad_close
+  (kind, first) = parse_kind_and_id(from) else fail Problem.bad_close
+  (last_kind, last) = parse_kind_and_id(to) else fail Problem.bad_close
   if kind != last_kind { fail Problem.mixed_range }
   if first > last { fail Problem.backward_range }
   Range { kind, first, last }
 }
 
-fn parse_endpoint(word: Str) -> (Kind, Id)? {
+fn parse_endpoint(word: Str) -> Endpoint? {
+  match try parse_kind_and_id(word) {
+    (:seeker, id) => :seeker(id)
+    (:vacancy, id) => :vacancy(id)
+  }
+}
+
+fn parse_kind_and_id(word: Str) -> (Kind, Id)? {
   if word.strip_prefix("s") is some(digits) { return (:seeker, try parse_number(digits)) }
   (:vacancy, try parse_number(try word.strip_prefix("v")))
 }

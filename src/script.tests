@@ -136,3 +136,32 @@ expect parse("link s1 v1 5\nround\nclose s1", 4, 1) fails Mistake {
   line_number: 3,
   problem: :no_round,
 }
+
+test "reads pins and unpins, of endpoints with or without links" {
+  expect parse("pin v1 w4\npin s1 w4\npin v1 w4\nunpin v1\nround", 4, 1) == [
+    :pin(Pin { endpoint: :vacancy(1), worker: 4 }),
+    :pin(Pin { endpoint: :seeker(1), worker: 4 }),
+    :pin(Pin { endpoint: :vacancy(1), worker: 4 }),
+    :pin(Pin { endpoint: :vacancy(1), worker: none }),
+    :rounds(1),
+  ]
+}
+
+test "refuses a malformed pin or unpin" {
+  operands = each("", "v1", "w1 v1", "v1 1", "v1 w", "v1 w-1", "v w1", "v1 s1", "v1 w1 w2")
+  expect problem_with("pin {operands}") == :bad_pin
+  expect problem_with("pin v2 w1\nunpin {each("", "2", "w1", "v2 w1", "v2 to v4")}") == :bad_unpin
+}
+
+test "a pin's worker has to have joined by that line, and may have failed since" {
+  expect problem_with(each("pin v2 w0", "pin v2 w5", "join\npin v2 w6")) == :not_joined
+  expect problem_with(each("join\npin v2 w5", "fail w1\nround\npin v2 w1")) is none
+}
+
+test "only an endpoint that's pinned at that line can be unpinned" {
+  line = each("unpin v2", "pin s2 w1\nunpin v2", "pin v2 w1\npin v2 w3\nunpin v2\nunpin v2")
+  expect problem_with(line) == :not_pinned
+  expect problem_with("pin v2 w1\n{each("close v2", "unlink s1 v2", "fail w1")}\nunpin v2") is none
+}
+
+expect parse("round\npin v1 w1", 4, 1) fails Mistake { line_number: 2, problem: :no_round }
