@@ -1,6 +1,6 @@
 // The job board, which calls the steps of each round and publishes its scores. It doesn't decide
 // where a link goes, who is a master or what a score is.
-import ./graph { Amendment, Link }
+import ./graph { Amendment, Endpoint, Link }
 import ./ledger { Changes, Ledger, Reports }
 import ./mailbox { Mail, Mailbox }
 import ./network
@@ -57,6 +57,8 @@ pub type Board {
   mailbox: Mailbox = Mailbox(board_address),
   attempt: Attempt? = none,
 }
+  // No packet, round, failure, join or change to the links adds a pin, alters one or ends one.
+  claim every method except [set_pin] { identical(@pins, old @pins) }
 
 pub fn Board.new(take members: List<WorkerId>, policy: Policy) -> Board {
   Board { members, policy }
@@ -76,6 +78,13 @@ pub fn Board.amend(edit self, amendment: Amendment) {
 
 pub fn Board.set_pin(edit self, pin: Pin) {
   require @attempt is none
+
+  // Only that endpoint's pin changes, and no link or score does.
+  claim every end: Endpoint {
+    @pins.get(end) == if end == pin.endpoint { pin.worker } else { (old @pins).get(end) }
+  }
+
+  claim identical(self, Board { ..old self, pins: @pins })
 
   pins.apply(edit @pins, pin)
 }
@@ -226,6 +235,14 @@ fn Board.mail_revisions(self) -> Mail {
 // The pins that the homes lack. Any change of members empties their directories, and then that's
 // all of them.
 fn Board.untold_pins(self) -> List<Pin> {
+  // No home is told anything but the latest word, and none is left without it.
+  claim every pin in result { pin.worker == @pins.get(pin.endpoint) }
+  claim every endpoint: Endpoint {
+    result.has(Pin { endpoint, worker: @pins.get(endpoint) })
+      or @pins.get(endpoint)
+        == if @members == @told.members { @told.pins.get(endpoint) } else { none }
+  }
+
   if @members != @told.members { return pins.differences(Map(), @pins) }
   pins.differences(@told.pins, @pins)
 }
