@@ -65,7 +65,7 @@
   but stays until it's replaced or unpinned.
 - Pins play no part in placing or moving links, so shedding can take a pinned worker's last link of the
   endpoint. They do change the traffic, and so what a tick such as `fail w2 at 150` falls on, and which
-  packets are lost.
+  packets are lost or repeated. That can change when a worker is dropped.
 - Each pin that's new, replaced or gone is one directory entry for its endpoint's home. When the workers
   change, every pin is sent again.
 
