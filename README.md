@@ -88,45 +88,82 @@ the round starts over.
 
 ## What's proved, checked and tested
 
-The rules are numbered as in NOTES.md.
+No rule is proved for a whole run. The proofs cover what the board or a worker does in one step, going by
+what it knows, if the step doesn't stop the program. These are only tested, for every rule:
+- that the steps come in the right order, and that each calls the right proved code;
+- that messages get through before the next step, so that what a worker knows of the loads, the room on
+  offer and who holds what is true;
+- that the workers undo their work when a round starts over;
+- reading the script, passing its lines and the options to the board, and the report, including its masters,
+  `(pinned)` marks, mirror counts and traffic.
 
-**Proved.** Each proof is about one call or one step, and covers the calls that don't stop the program.
-That each step of a worker calls the right one of these functions is only tested.
+**What's proved of each rule.** They're numbered as in NOTES.md.
 
-| Rule | What's proved | Where the proof stops |
-|-|-|-|
-| 1: moves | No step of a worker loses or copies a link. Each one that it had or was sent is afterward with it or in its mail, unless its mail removes that link or replaces it with a refitted one. A worker has a replica of just the endpoints of its links, with the right count and fit. Evening out, trimming and shedding pick only the giver's own links, and none twice. | That a step is given its mail, that its own is sent and gets there, and that the workers undo an abandoned try, are only tested. |
-| 1: changes | Before a round, the ledger applies the last word on each pair. It keeps no removed link and no earlier fit. Every other link stays with its worker, or still waits for one, and a pair that's linked again doesn't do both. Each link of the last round that differs makes one revision, which is in the mail of each try's first step, for its worker alone, unless that has been dropped. | That the ledger is told of each change and applies them before each round, and that a script's lines make the right changes, are only tested. So are the counts in the report. |
-| 1: recovery | The agenda of each try at a round hands out every new link and every link of a dropped worker once, and no other. The ledger supplies them with the last published scores. A finished round records each link with the worker that reported gaining it, or else where it was. | The order of the steps, and that the workers report what they gained, are only tested, beyond the checks below. |
-| 1: mail | A mailbox makes one batch of the mail for each other node, and offers it for sending until it's acknowledged or the step ends. It hands over each batch that it has filed for the previous step once, and forgets it. An acknowledgment names the step of the batch that it's for. A worker does no work for a repeated or stale call, and only says that it's done when no batch is left to send. | That the board waits for every batch before the next step is only tested. |
-| 1, 2: scoring | A worker's partial scores have the points and the count of each link that it's given, once at each end. Adding one credits both to its own endpoint, and both totals are the same however the links are divided. A worker mails the points of all its links, once, to the masters that its rosters name. | That its scores and rosters are up to date, that the mail arrives, and the new score are checked in every round. |
-| 3 | Going by what it knows, a placer picks a worker with room, and one that holds both endpoints if any with room does. It counts the link in that worker's load and at both endpoints, and changes nothing else. | That it's told the true loads and holders, and that the link then goes where it chose, are only tested. |
-| 4 | A roster has exactly the holders, links and fit that its home has on record. Its master has at least one of the links. It's the worker that the home has as pinned, if that's a holder, or else the holder with the most links, and then the lowest number. | That the record is up to date and reaches every holder is only tested. |
-| 5 | The limit is an even share plus the slack, and leaves room for every link. A placer sends no worker more than it has room for. A taker offers no more room than it has, and no giver sends it more than it was offered. If all even out from the same loads, each gives just its excess, and nobody ends above an even share. Otherwise each worker that's on record as above the limit has one turn to trim on the agenda, and a turn that finishes leaves it exactly at the limit. | That the loads and offers they go by are the true ones is only tested, as are that a turn is offered enough room and that it adds few mirrors. The limit itself is checked in every round. |
-| 6 | Both passes of shedding are on the agenda of every round that has links from an earlier one, unless mirrors are kept. A pass leaves at least one mirror fewer for each worker that moves anything, though they all choose at once, each from its own rosters. | It supposes that listed holders really hold their endpoints, that no link goes to a giver, and that the chosen moves are made. Those are only tested in a whole run, as is that shedding finds any moves at all. |
-| 7 | A pin or an unpin changes the board's pin for that endpoint alone, and nothing else that the board does changes any. The first step's mail, in each try, has the latest word for the home of each pin that differs from the board's record of the last round, or of every pin if the members differ. A directory that's told of a pin keeps it as holders come and go. | That the board's record matches what the homes know, and that the mail reaches their directories, are only tested. |
-| 8 | A roster's holders, links and fit are those on record, whatever is pinned. | The scores are checked in every round, against a single machine that's never told of pins. |
+1. **Every link counts once in every round, at its latest fit.**
+   - No step of a worker loses or copies a link. It keeps the link or sends it on, unless it's told to remove
+     or refit it. It chooses only its own links to give away, and none twice.
+   - A worker keeps a copy of just the endpoints of its links, with the right count of links and total fit.
+   - The board applies the last change to each pair, and keeps no removed link or earlier fit. The other
+     links stay with their workers, or still wait for one. Each removal or refit is addressed once to the
+     link's worker, in every try at the round, unless that worker has been dropped.
+   - Each try hands out every new link and every link of a dropped worker once, and no other. The board looks
+     up the last published scores for them. Afterward it records each link with the worker that reported
+     gaining it, or else where it was. That workers report their gains is only tested.
+   - A message is kept for sending again until that very message is acknowledged, or the step ends. One that
+     arrives twice is read once. A worker does no work for a repeated or stale call, and doesn't say that
+     it's done while a message is unacknowledged.
+2. **Every score is what a single machine would give.** A worker counts each of its links once at each end,
+   and addresses the points to the worker that it knows as master. The totals are the same however the links
+   are divided. The scores themselves aren't proved, but are checked in every round.
+3. **A new link goes to a worker with room that holds both endpoints, if there is one.** The choice of
+   worker is proved, and each choice allows for the links placed before it. That the link then goes to that
+   worker is only tested.
+4. **Each endpoint has one master, which holds one of its links.** Going by the home's record, the master is
+   the pinned worker if that holds a link. Otherwise it's the one with the most, and a tie goes to the lowest
+   number. The holders and totals that go with that choice are those on record. That there's just one master
+   is checked in every round.
+5. **No worker scores a round with more links than the limit.** This is checked in every round. Of the ways
+   that it's kept, these are proved:
+   - The limit is an even share plus the slack, and leaves room for every link.
+   - Placing sends no worker more links than it has room for. In trimming and shedding, a worker offers no
+     more room than it has, and is sent no more than it offered.
+   - Evening out after a join moves just each worker's excess, and leaves nobody above an even share.
+   - In other rounds, each worker above the limit gets one turn to trim, which leaves it exactly at the limit.
+     That there's enough room on offer, and that trimming adds few mirrors, are only tested.
+6. **Shedding never leaves more mirrors than there were.** Both passes are planned for every round that has
+   links from an earlier one, unless `--keep-mirrors` is given. A pass removes at least one mirror for each
+   worker that moves anything, though they all choose at once. That supposes that the chosen moves are made,
+   and that no worker both gives and takes. That shedding finds any moves at all is only tested.
+7. **A pin lasts until it's replaced or unpinned.** On the board, a pin or an unpin changes that endpoint's
+   pin alone, and nothing else changes any. In every try at a round, each changed pin is addressed to its
+   endpoint's home, and so is every pin if the workers have changed. A home keeps a pin as the endpoint's
+   links come and go. That the homes end up with the same pins as the board is only tested.
+8. **A pin never changes a score.** All that's proved is that a pin doesn't alter the holders, count of links
+   or total fit that a home gives out. The rule is checked in every round, since the single machine is never
+   told of pins.
 
-**Checked in every round,** by stopping the program. Claims keep each check in its function, and don't
-show that it always passes.
+**Checked in every round.** The program stops if one of these fails. It's proved that each check is there,
+but not that it always passes.
 - Every score equals a single machine's. That version is itself only tested, against rounds worked by hand.
-- Only an endpoint's master scores it, and the board never gets two results for it.
-- The number of links counted is right for each endpoint and in all.
+  It's given the same reading of the script, so it can't catch a line that was misread.
+- A worker only scores the endpoints that it knows it's master of, and the board never gets two results for one.
+- The number of links counted matches the record, for each endpoint and in all.
 - A worker is never given a link that it has, or told to send, remove or refit one that it hasn't.
 - No worker scores with more links than the limit.
 - Every link ends the round on record with a worker that hasn't been dropped, and no two report gaining it.
 
-**Only tested:** the protocol as a whole.
+**How whole runs are tested.**
 - Generated runs with loss, repeats, joins, crashes, stalls, removals, refits and pins look inside the
   workers for all eight rules. They judge each pass of shedding by itself, and each master, in every round.
-- Runs with and without pins put every link on the same worker.
+- Runs with and without pins put every link on the same worker, if no packets are lost and failures strike at
+  once. Otherwise a pin can change when a worker is dropped, and so where links end up.
 - A worker is failed at each tick of a round, of one in which the limit falls, and of one in which pins
   change. Stalled workers are seen to wake up and send stale links, scores and results, and the outcome is
   the same as if they never had.
 - Each link that trimming picks is compared with every other move that it could have made, on small graphs.
-- The board's patience is tested to the tick, with several workers falling silent at different times.
+- How long the board waits for a silent worker is tested to the tick, with several falling silent at
+  different times.
 - That every worker gets its turn to shed is tested for up to 17 workers.
-- Scripts and the report are only tested too.
 
 Four rounds of 3.3 million links on 16 workers, with a join and a crash, took a minute and 2.9 GB.
 On a million links, 120,000 lines of changes made no measurable difference. Closing half of the links on
