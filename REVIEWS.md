@@ -41,3 +41,45 @@ NOTES.md allows for the first four, so they aren't counted as bugs.
    Likewise `generate 30 10`, `round 5` at `--loss 60 --seed 6` exits with 1, but with 0 after that pin.
 5. **Should a lone carriage return end a line, or be refused?** A script with those old line endings that
    starts with a comment is read as one long comment. It prints nothing, and exits with 0.
+
+## 2027-01-09, at 2d2beac (a second look at the same code)
+
+One very minor bug. No wrong score, lost link, lost pin or panic was found. The bug and the questions above
+are still open.
+
+### What was tried
+- 10,000 random scripts against a model of placing, with `--keep-mirrors` and no joins, failures or trimming.
+  Every load, master and mirror count matched, with and without loss and repeats. On a perfect network, each
+  mirror cost exactly one partial and one update.
+- 10,000 pairs of scripts that differ only by lines that cancel out between rounds, with joins, crashes,
+  stalls, loss and repeats. For links, the two outputs were always identical. For pins, see the bug.
+- Long runs: 2000 replacements of a worker, 50 failures in one round, and 1000 failures that never come.
+  The loads for up to 60 rounds after a join. NOTES.md's figure for 16 workers at 45% loss, which is about right.
+- Costly shapes, with up to a million links: dense graphs and very large slack on hundreds of workers,
+  growing from 100 workers to 1000, closing 95% of the links, 200,000 `generate` lines, repeated wide ranges,
+  and numbers that are all multiples of 2^32. None took over 30 seconds.
+
+### Bugs
+1. **Unpinning an endpoint and pinning it back, between two rounds, can change the report.**
+   - Input: `generate 30 10`, `pin v1 w1`, `pin v2 w1`, `pin v3 w1`, `round`, `join`, `round`, with
+     `--loss 20`. Then the same, with `unpin v1` and `pin v1 w1` before the `join`.
+   - Right answer: the same output. Both have the same pins in each round, and NOTES.md says of pins that
+     "only the difference between two rounds counts". Unlinking a pair and linking it back leaves no trace.
+   - What it did: round 2 has 309 directory entries in the first run, and 313 in the second. Of 5000 random
+     pairs like that, 1898 differed only in the traffic. Another 63 differed even with `--brief`, as in when or
+     where a worker was dropped and so in the loads, some with no loss at all. No score that was compared differed.
+
+### For the owner to decide
+Nothing written rules these out, so they aren't counted as bugs.
+1. **May shedding undo a join?** NOTES.md says that the loads are evened out after a join, but shedding comes
+   next and can empty the newcomer. `generate 3000 1`, `round`, `join`, `round 50` with `--slack 100` goes from
+   750 links on each worker to `w1=1200 w2=600 w3=600 w4=600 w5=0` in the round of the join, and stays there.
+   At the default slack, take 8 workers and 8 vacancies, each with 16 seekers of its own, linked in order.
+   A newcomer gets 8 links, and has none from the next round on.
+2. **Should a stalled worker's memory be given back, some time after it's dropped?** After `generate 3000 1500`
+   and `round`, repeat `join`, `stall wN`, `round` for N from 1 to 2000. Every round ends with four workers, but
+   the run takes 2.9 GB, against 15 MB with `fail` in place of `stall`. On `generate 100000 20000`, 100 such
+   stalls take 3.8 GB, against 0.3 GB. So a long run of stalls would run out of memory. I didn't go that far.
+3. **Should rounds get cheap again once the graph has shrunk?** `generate 300000 100000`, `round`,
+   `close s2 to s300000`, `round 20000` leaves four links, and takes 55 seconds. The same number of rounds on
+   four links from the start takes 0.4. It's under 3 ms a round, so it only shows in very long runs.
