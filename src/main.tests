@@ -809,3 +809,65 @@ test "a pin to a dropped worker has no effect, and can be replaced" with scenari
       == ["master w2 (pinned)", "master w1", "master w3 (pinned)", "master w1"]
   })
 }
+
+test "a lone carriage return ends a line, and a comment" with scenarios {
+  with_tool(() => {
+    input = "# demo\rlink s1 v1 60\rlink s1 v2 30\rlink s2 v1 40\rround\r"
+    expected = """
+      round 1: 2 workers, 3 links, 4 endpoints, 1 mirror
+        links    3 placed, 0 recovered, 0 moved
+        loads    w1=2 w2=1 (limit 2)
+        scores   the same as a single machine's
+          v1          15666  2 links, master w1, 1 mirror
+          s1          15100  2 links, master w1, 0 mirrors
+          s2           4900  1 link, master w2, 0 mirrors
+          v2           4333  1 link, master w1, 0 mirrors
+
+      """
+    expect run_command("- --brief --workers 2 --slack 0 --all --keep-mirrors", input)
+      == CommandResult { stdout: expected }
+  })
+}
+
+test "line endings can be mixed" with scenarios {
+  with_tool(() => {
+    input = "link s1 v1 50 # a\rlink s2 v1 30\r\nround # b\rrefit s2 v1 10\n\rround"
+    expected = """
+      round 1: 1 worker, 2 links, 3 endpoints, 0 mirrors
+        links    2 placed, 0 recovered, 0 moved
+        loads    w1=2 (limit 2)
+        scores   the same as a single machine's
+          v1          18500  2 links, master w1, 0 mirrors
+          s1           6812  1 link, master w1, 0 mirrors
+          s2           4687  1 link, master w1, 0 mirrors
+      round 2: 1 worker, 2 links, 3 endpoints, 0 mirrors
+        links    0 placed, 0 recovered, 0 moved
+        changes  0 removed, 1 refitted
+        loads    w1=2 (limit 2)
+        scores   the same as a single machine's
+          s1          14603  1 link, master w1, 0 mirrors
+          v1          11274  2 links, master w1, 0 mirrors
+          s2           4120  1 link, master w1, 0 mirrors
+
+      """
+    expect run_command("- --brief --workers 1 --slack 20 --all", input)
+      == CommandResult { stdout: expected }
+  })
+}
+
+test "a mistake's line number counts every kind of ending" with scenarios {
+  with_tool(() => {
+    (input, message) = each<(Str, Str)>(
+      (
+        "link s1 v1 50\r\n# again\r\rlink s2 v1 20\nlink s1 v1 20\r\nround\n",
+        "line 5: that seeker and vacancy are already linked",
+      ),
+      (
+        "round\nlink s1\rv1 50\nround\n",
+        "line 2: expected `link sN vN FIT`, with a fit from 1 to 100",
+      ),
+    )
+
+    expect run_command("-", input) == CommandResult { exit_code: 2, stderr: "mirrors: {message}\n" }
+  })
+}
