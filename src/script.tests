@@ -165,3 +165,49 @@ test "only an endpoint that's pinned at that line can be unpinned" {
 }
 
 expect parse("round\npin v1 w1", 4, 1) fails Mistake { line_number: 2, problem: :no_round }
+
+type Line = empty | spaces | comment | round | commented_round | nonsense
+
+table Ending | text: Str {
+  lf         | "\n"
+  cr_lf      | "\r\n"
+  cr         | "\r"
+}
+
+// Each `round` has its own line number as its count.
+fn Line.written(self, number: Int) -> Text {
+  match self {
+    :empty => ""
+    :spaces => " \t"
+    :comment => "# round"
+    :round => "round {number}"
+    :commented_round => "round {number} # or so"
+    :nonsense => "score"
+  }
+}
+
+test "every line is read by itself and numbered, whichever ending it has" (
+  lines: List<(Line, Ending)>,
+  has_byte_order_mark: Bool,
+  has_last_ending: Bool,
+) {
+  var text = if has_byte_order_mark { "\u{feff}" } else { "" }, written = List<Line>()
+  for at, (line, ending) in lines {
+    // A line feed straight after a carriage return belongs to that ending.
+    if not (text.ends_with("\r") and line is :empty and ending is :lf) { written.push(line) }
+    text.add(line.written(written.size))
+    if has_last_ending or at < lines.size - 1 { text.add(ending.text) }
+  }
+
+  if written.find(:nonsense) is some(at) {
+    expect parse(text, 4, 1) fails Mistake { line_number, problem: :unknown_command }
+      and line_number == at + 1
+  } else {
+    var expected = List<Command>()
+    for at, line in written {
+      if line is :round | :commented_round { expected.push(:rounds(at + 1)) }
+    }
+
+    expect parse(text, 4, 1) == expected
+  }
+}
