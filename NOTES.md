@@ -18,6 +18,7 @@
 7. A pin lasts until it's replaced or unpinned, whatever is lost or repeated and however the workers
    change.
 8. A pin never changes a score.
+9. A script means the same, whichever line endings it has.
 
 ## Other rules that a user would notice
 

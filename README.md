@@ -14,6 +14,7 @@ the same output.
     printf 'link s1 v1 60\nlink s1 v2 30\nlink s2 v1 40\nround\n' | tmp/main - --workers 2 --all
 
 `--help` lists the options. A script has one command on each line, and `#` starts a comment.
+A line ends at a line feed, a carriage return, or a carriage return and then a line feed, in any mix.
 
 | Command | What happens |
 |-|-|

@@ -47,7 +47,10 @@ type Parser {
 // The seed decides which links `generate` makes up. `workers` is how many there are at first.
 pub fn parse(text: Str, workers: Int, seed: Int) -> List<Command> {
   var parser = Parser { last_worker: workers, rng: random.new(seed) }, last_line_number = 0
-  for index, line in text.lines() {
+
+  // `lines` ends a line at LF or CR LF, but not at a lone CR.
+  with_line_feeds = text.replace("\r\n", "\n").replace("\r", "\n")
+  for index, line in with_line_feeds.lines() {
     words = line.cut('#').0.words().list()
     if words.is_empty() { continue }
     last_line_number = index + 1
