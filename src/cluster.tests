@@ -841,3 +841,17 @@ test "a pin costs one directory entry, and isn't sent again while the workers st
   run.pin(:vacancy(1), none)
   expect run.round().traffic.directory == 1
 }
+
+test "stalled workers don't pile up in memory" {
+  var run = trial(4)
+  run.generate(30, 10)
+  run.round()
+  for worker in 1..=20 {
+    run.cluster.join()
+    run.cluster.schedule(Outage { worker, mishap: :stall })
+    run.round()
+
+    // The latest may still be answering its mail.
+    expect run.cluster.workers.all((id, _) => id >= worker)
+  }
+}

@@ -871,3 +871,75 @@ test "a mistake's line number counts every kind of ending" with scenarios {
     expect run_command("-", input) == CommandResult { exit_code: 2, stderr: "mirrors: {message}\n" }
   })
 }
+
+test "stalled workers are dropped one after another on a bad network" with scenarios {
+  with_tool(() => {
+    input = """
+      link s1 v1 50
+      link s2 v1 30
+      link s3 v1 20
+      round
+      stall w1
+      round
+      stall w3
+      round 2
+      """
+    expected = """
+      round 1: 3 workers, 3 links, 4 endpoints, 2 mirrors
+        links    3 placed, 0 recovered, 0 moved
+        loads    w1=1 w2=1 w3=1 (limit 1)
+        scores   the same as a single machine's
+          v1          27000  3 links, master w1, 2 mirrors
+          s1           5750  1 link, master w1, 0 mirrors
+          s2           4050  1 link, master w2, 0 mirrors
+          s3           3200  1 link, master w3, 0 mirrors
+      round 2: 2 workers, 3 links, 4 endpoints, 1 mirror
+        dropped  w1 fell silent while starting, so the round started over
+        links    0 placed, 1 recovered, 0 moved
+        loads    w2=2 w3=1 (limit 2)
+        scores   the same as a single machine's
+          s1          12975  1 link, master w2, 0 mirrors
+          v1          12550  3 links, master w2, 1 mirror
+          s2           8385  1 link, master w2, 0 mirrors
+          s3           6090  1 link, master w3, 0 mirrors
+      round 3: 1 worker, 3 links, 4 endpoints, 0 mirrors
+        dropped  w3 fell silent while starting, so the round started over
+        links    0 placed, 1 recovered, 0 moved
+        loads    w2=3 (limit 3)
+        scores   the same as a single machine's
+          v1          24832  3 links, master w2, 0 mirrors
+          s1           6833  1 link, master w2, 0 mirrors
+          s2           4700  1 link, master w2, 0 mirrors
+          s3           3633  1 link, master w2, 0 mirrors
+      round 4: 1 worker, 3 links, 4 endpoints, 0 mirrors
+        links    0 placed, 0 recovered, 0 moved
+        loads    w2=3 (limit 3)
+        scores   the same as a single machine's
+          v1          14391  3 links, master w2, 0 mirrors
+          s1          12053  1 link, master w2, 0 mirrors
+          s2           7831  1 link, master w2, 0 mirrors
+          s3           5721  1 link, master w2, 0 mirrors
+
+      """
+    expect run_command(
+      "- --brief --workers 3 --slack 0 --all --keep-mirrors --loss 20 --repeats 50",
+      input,
+    ) == CommandResult { stdout: expected }
+  })
+}
+
+// One answer more or less would shift every later loss and delay.
+test "what stalled workers send once they've woken up is all in the traffic" with scenarios {
+  with_tool(() => {
+    input = "generate 30 10\nround\njoin\nstall w1 at 90\nstall w2 at 400\nround 2\njoin\nstall w5\nround 3\n"
+    output = run_command("- --loss 10 --repeats 50", input).stdout
+    expect output.lines().filter(line => line.starts_with("  traffic")) == [
+      "  traffic  771 packets in 824 ticks, 86 lost, 332 repeated",
+      "  traffic  1763 packets in 1819 ticks, 149 lost, 820 repeated",
+      "  traffic  266 packets in 475 ticks, 34 lost, 107 repeated",
+      "  traffic  1090 packets in 1510 ticks, 127 lost, 505 repeated",
+      "  traffic  186 packets in 289 ticks, 16 lost, 85 repeated",
+      "  traffic  233 packets in 401 ticks, 26 lost, 92 repeated",
+    ]
+  })
+}
