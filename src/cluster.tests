@@ -855,3 +855,82 @@ test "stalled workers don't pile up in memory" {
     expect run.cluster.workers.all((id, _) => id >= worker)
   }
 }
+
+test "dropped workers don't pile up within one round either" {
+  var cluster = trial(40, Faults { repeats: each(0, 100) }).cluster
+  for worker in 1..=30 {
+    cluster.schedule(Outage { worker, mishap: :stall, after: 700 * (worker - 1) })
+  }
+
+  round = cluster.run_watched_round((seen, _) => {
+    expect seen.workers.size <= seen.board.members.size + 3
+  })
+
+  expect round.outcome.dropped.size == 30
+}
+
+// Long enough for a held call to arrive, and then the batch, acknowledgment and `done` that follow.
+const settling_ticks = 4 * 200
+
+// Watches which workers a cluster has in memory.
+type Census {
+  mishaps: Map<WorkerId, Mishap> = Map(),
+  members: List<WorkerId> = [],
+  calm_since: Int = 0,  // No worker has been stalled, dropped or admitted since then.
+}
+
+fn Census.watch(edit self, cluster: Cluster, packet: Packet) {
+  if packet.to != board_address and @mishaps.get(packet.to) != :crash {
+    expect cluster.workers.has(packet.to)
+  }
+
+  if cluster.board.members != @members or cluster.stalled.any((_, held) => not held.is_empty()) {
+    @members = cluster.board.members
+    @calm_since = cluster.network.now
+  }
+}
+
+// Returns true if it has been calm for long enough that only members should be left.
+fn Census.round(edit self, edit cluster: Cluster) -> ignorable Bool {
+  _ = cluster.run_watched_round((seen, packet) => @watch(seen, packet))
+  is_settled = cluster.network.now - @calm_since > settling_ticks
+  if is_settled {
+    expect cluster.workers.all((id, _) => cluster.board.members.has(id))
+  }
+
+  is_settled
+}
+
+// The last is bad enough to get healthy workers dropped.
+table Weather | loss: network.Percent {
+  calm        | 0
+  rough       | 30
+  terrible    | 65
+}
+
+test "a dropped worker is kept for as long as packets come to it, and then let go" (
+  events: List<Event>,
+  extra_workers: Few,
+  weather: Weather,
+  repeats: network.Percent,
+  seed: u32,
+) {
+  var run = trial(3 + extra_workers, Faults { loss: weather.loss, repeats }, seed)
+  var census = Census {}
+  run.add_grid()
+  {
+    for event in events {
+      if event is :outage(other, mishap, _) {
+        // A script can fail or stall each worker only once.
+        if census.mishaps.has(2 + other) { continue }
+        census.mishaps[2 + other] = mishap
+      }
+
+      if event is :round { census.round(edit run.cluster) } else { run.apply(event) }
+    }
+
+    while not census.round(edit run.cluster) {}
+  } catch _ {
+    expect weather is :terrible
+  }
+}
