@@ -81,7 +81,8 @@
   800 ticks of silence in a round. The report names the step of the first call that it missed.
 - With more than about half of the packets lost, healthy workers are soon dropped too. Below that it takes
   rare bad luck: at 45%, about once in a thousand rounds of 16 workers.
-- A dropped worker never comes back, and its number isn't reused.
+- A dropped worker never comes back, and its number isn't reused. If it's still running, it answers every
+  packet that reaches it, and its memory is freed once no more can.
 - The loads are evened out after a join, unless every newcomer is dropped in that same round. Evening out
   can add mirrors.
 - A worker that fails after finishing its part of a round is dropped in the next.

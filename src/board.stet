@@ -64,6 +64,9 @@ pub fn Board.new(take members: List<WorkerId>, policy: Policy) -> Board {
   Board { members, policy }
 }
 
+// The number of the latest step.
+pub fn Board.step(self) -> Int { @mailbox.step }
+
 pub fn Board.add_link(edit self, link: Link) {
   require @attempt is none
 

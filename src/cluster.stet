@@ -24,8 +24,9 @@ pub type Cluster {
   workers: Map<WorkerId, Worker>,
   last_worker: WorkerId,
   network: Network,
-  outages: List<(Int, Outage)> = [],             // Each with the time that it counts from.
+  outages: List<(Int, Outage)> = [],  // Each with the time that it counts from.
   stalled: Map<WorkerId, List<Packet>> = Map(),  // The packets to and from each that are held up.
+  dropped: Map<WorkerId, Int> = Map(),  // The last step of each that may still get packets.
 }
 
 // The first workers are numbered from 1.
@@ -65,7 +66,9 @@ fn Cluster.run_watched_round(edit self, watch: fn(Cluster, Packet)) -> Round {
   @send(@board.start_round(started))
   loop {
     if @board.outcome is some(outcome) {
-      return Round { outcome, traffic: @network.take_traffic(), ticks: @network.now - started }
+      round = Round { outcome, traffic: @network.take_traffic(), ticks: @network.now - started }
+      @forget_dropped()
+      return round
     }
 
     match @network.wait(@board.deadline) {
@@ -73,12 +76,20 @@ fn Cluster.run_watched_round(edit self, watch: fn(Cluster, Packet)) -> Round {
         watch(self, packet)
         @deliver(packet)
       }
-      none => {
-        @send(@board.time_out(@network.now))
-        @release_dropped()
-      }
+      none => @time_out()
     }
   }
+}
+
+fn Cluster.time_out(edit self) {
+  (members, step) = (@board.members, @board.step())
+  @send(@board.time_out(@network.now))
+  if @board.members != members {
+    for worker in Set.of(members).difference(Set.of(@board.members)) { @dropped[worker] = step }
+  }
+
+  @release_dropped()
+  @forget_dropped()
 }
 
 fn Cluster.deliver(edit self, packet: Packet) {
@@ -111,6 +122,23 @@ fn Cluster.release_dropped(edit self) {
     for packet in @stalled[worker] { @network.release(packet) }
     @stalled.swap_remove(worker)
   }
+}
+
+// Frees each dropped worker that no packet can reach any more, so the run is the same without it.
+// It's only sent packets of the steps up to its last. The board has left those behind, so they're
+// now only sent in answer to a packet of the same step.
+fn Cluster.forget_dropped(edit self) {
+  if @dropped.is_empty() { return }
+  var oldest = @network.oldest_step() else @board.step()
+  for _, held in @stalled {
+    for packet in held { oldest = min(oldest, packet.step) }
+  }
+
+  for worker, last_step in @dropped {
+    if last_step < oldest { @workers.swap_remove(worker) }
+  }
+
+  @dropped.retain((worker, _) => @workers.has(worker))
 }
 
 fn Cluster.send(edit self, packets: [Packet]) {

@@ -89,5 +89,10 @@ pub fn Network.wait(edit self, deadline: Int) -> Packet? {
   none
 }
 
+// The earliest step of any packet that's on its way.
+pub fn Network.oldest_step(self) -> Int? {
+  @flights.unordered().map(flight => flight.packet.step).min()
+}
+
 // Returns the traffic since the last call.
 pub fn Network.take_traffic(edit self) -> Traffic { replace(edit @traffic, Traffic {}) }
