@@ -943,3 +943,55 @@ test "what stalled workers send once they've woken up is all in the traffic" wit
     ]
   })
 }
+
+test "pins that are changed and put back count as they were" with scenarios {
+  with_tool(() => {
+    input = """
+      link s1 v1 50
+      link s2 v1 30
+      link s3 v1 20
+      pin v1 w3
+      pin s2 w2
+      pin s3 w3
+      round
+      unpin v1
+      pin s2 w1
+      pin v1 w3
+      pin s2 w2
+      fail w1
+      round
+      """
+    expected = """
+      round 1: 3 workers, 3 links, 4 endpoints, 2 mirrors
+        links    3 placed, 0 recovered, 0 moved
+        loads    w1=1 w2=1 w3=1 (limit 1)
+        scores   the same as a single machine's
+          v1          27000  3 links, master w3 (pinned), 2 mirrors
+          s1           5750  1 link, master w1, 0 mirrors
+          s2           4050  1 link, master w2 (pinned), 0 mirrors
+          s3           3200  1 link, master w3 (pinned), 0 mirrors
+      round 2: 2 workers, 3 links, 4 endpoints, 1 mirror
+        dropped  w1 fell silent while starting, so the round started over
+        links    0 placed, 1 recovered, 0 moved
+        loads    w2=2 w3=1 (limit 2)
+        scores   the same as a single machine's
+          s1          12975  1 link, master w2, 0 mirrors
+          v1          12550  3 links, master w3 (pinned), 1 mirror
+          s2           8385  1 link, master w2 (pinned), 0 mirrors
+          s3           6090  1 link, master w3 (pinned), 0 mirrors
+
+      """
+    expect run_command("- --brief --workers 3 --slack 0 --all --keep-mirrors --loss 20", input)
+      == CommandResult { stdout: expected }
+  })
+}
+
+test "putting a pin back, or pinning in another order, doesn't change the report" with scenarios {
+  with_tool(() => {
+    pins = "pin v1 w1\npin v2 w1\npin v3 w1\n"
+    plain = run_command("- --loss 20", "generate 30 10\n{pins}round\njoin\nround\n")
+    lines = each("{pins}round\nunpin v1\npin v1 w1\n", "pin v3 w1\npin v2 w1\npin v1 w1\nround\n")
+    expect plain.exit_code == 0
+    expect run_command("- --loss 20", "generate 30 10\n{lines}join\nround\n") == plain
+  })
+}
