@@ -934,3 +934,37 @@ test "a dropped worker is kept for as long as packets come to it, and then let g
     expect weather is :terrible
   }
 }
+
+// The pins that the lines so far have left.
+fn Trial.latest_pins(self) -> Map<Endpoint, WorkerId?> {
+  Map.of(@pins, pin => (pin.endpoint, pin.worker))
+}
+
+test "only the pins that each round has count, and not the lines that led to them" (
+  lines: List<Line>,
+  extra_workers: Few,
+  loss: Loss,
+  repeats: network.Percent,
+  seed: u32,
+) {
+  var busy = trial(2 + extra_workers, Faults { loss, repeats }, seed)
+  busy.add_grid()
+  var direct = copy busy
+  for id in 0..5 { busy.pin(:vacancy(id), 1 + id) }
+  for line in lines + [:round, :change(:other(:join)), :round] {
+    if line is :round | :change(:other(:round)) {
+      // This one is told only what has changed, at the last moment and in a random order.
+      known = direct.latest_pins()
+      var changed =
+        busy.latest_pins().filter((end, worker) => known.get(end) != some(worker)).into_list()
+      var rng = random.new(seed)
+      rng.shuffle(edit changed)
+      for (end, worker) in changed { direct.pin(end, worker) }
+      expect busy.round() == direct.round()
+      expect busy.cluster.board.ledger == direct.cluster.board.ledger
+    } else {
+      busy.follow(line)
+      if line is :change(_) { direct.follow(line) }
+    }
+  }
+}

@@ -32,3 +32,10 @@ pub fn differences(was: Pinned, now: Pinned) -> List<Pin> {
   fresh = now.keys().filter(endpoint => was.get(endpoint) != now.get(endpoint))
   (gone + fresh).map(endpoint => Pin { endpoint, worker: now.get(endpoint) })
 }
+
+// Maps are equal whatever the order of their entries, which is all that's left of how they came about.
+pub proof fn history_is_ignored(was: Pinned, now: Pinned, also_was: Pinned, also_now: Pinned) {
+  require was == also_was and now == also_now
+
+  claim differences(was, now) == differences(also_was, also_now)
+}
