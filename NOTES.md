@@ -19,6 +19,8 @@
    change.
 8. A pin never changes a score.
 9. A script means the same, whichever line endings it has.
+10. Two scripts that differ only in their `pin` and `unpin` lines, and have the same pins in every round,
+    print exactly the same, unless one has a mistake.
 
 ## Other rules that a user would notice
 
@@ -59,7 +61,8 @@
   its links, however few. The list of scores then marks it `(pinned)`. In other rounds the usual choice
   is made.
 - Lines apply in order, and a later pin of an endpoint replaces the earlier one. Only the difference
-  between two rounds counts, so repeating a pin changes nothing.
+  between two rounds counts, so repeating a pin or putting one back changes nothing, and nor does the
+  order in which different endpoints are pinned.
 - A pin doesn't put its endpoint in a round. It waits for the first link, and outlasts the last.
 - It's a mistake to pin to a worker that hasn't joined by that line, or to unpin what isn't pinned at it.
 - A worker that has failed or stalled can still be pinned to. A pin to a dropped worker has no effect,

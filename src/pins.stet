@@ -20,22 +20,45 @@ pub fn apply(edit pinned: Pinned, pin: Pin) {
   }
 }
 
-// What a directory that has the pins `was` has to be told, to have the pins `now`.
+// What a directory that has the pins `was` has to be told, to have the pins `now`. It's in the
+// order of the endpoints, since the order of the mail decides which packets are lost or delayed.
 pub fn differences(was: Pinned, now: Pinned) -> List<Pin> {
   // Every pin that differs is there, and no other. None is out of date, so their order can't
-  // matter.
+  // affect the directory.
   claim every pin: Pin {
     result.has(pin) == (pin.worker == now.get(pin.endpoint) and pin.worker != was.get(pin.endpoint))
   }
 
-  gone = was.keys().filter(endpoint => not now.has(endpoint))
-  fresh = now.keys().filter(endpoint => was.get(endpoint) != now.get(endpoint))
-  (gone + fresh).map(endpoint => Pin { endpoint, worker: now.get(endpoint) })
+  changed(was, now).map(endpoint => Pin { endpoint, worker: now.get(endpoint) })
 }
 
-// Maps are equal whatever the order of their entries, which is all that's left of how they came about.
+fn changed(was: Pinned, now: Pinned) -> List<Endpoint> {
+  claim every end: Endpoint { result.has(end) == (was.get(end) != now.get(end)) }
+  claim result.strictly_sorted((a, b) => rank(a) < rank(b))
+
+  gone = was.keys().filter(endpoint => not now.has(endpoint))
+  fresh = now.keys().filter(endpoint => was.get(endpoint) != now.get(endpoint))
+  prove (gone + fresh).all_distinct(endpoint => endpoint)
+  in_order = (gone + fresh).sorted_by(rank)
+  prove in_order.all_distinct(endpoint => endpoint)
+  prove every j in 0..in_order.size {
+    every i in 0..j { rank(in_order[i]) <= rank(in_order[j]) }
+  }
+
+  in_order
+}
+
+table rank(endpoint: Endpoint) -> (Int, Int) {
+  :seeker(id)  => (0, id)
+  :vacancy(id) => (1, id)
+}
+
+// Maps are equal whatever the order of their entries, which is all that's left of how they came
+// about.
 pub proof fn history_is_ignored(was: Pinned, now: Pinned, also_was: Pinned, also_now: Pinned) {
   require was == also_was and now == also_now
 
   claim differences(was, now) == differences(also_was, also_now)
+
+  same_members_sorted(changed(was, now), changed(also_was, also_now), (a, b) => rank(a) < rank(b))
 }
