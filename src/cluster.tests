@@ -1,3 +1,4 @@
+import sim
 import ./generate
 import ./graph { Endpoint, Fit, Pair, Scores }
 import ./ledger
@@ -967,4 +968,24 @@ test "only the pins that each round has count, and not the lines that led to the
       if line is :change(_) { direct.follow(line) }
     }
   }
+}
+
+// How many bytes a round asks for once things have settled. Unlike its time, that's the same in
+// every run.
+fn Cluster.cost_of_round(edit self) -> Int {
+  for _ in 0..3 { _ = @run_round() }
+  sim.bytes_allocated(() => _ = @run_round())
+}
+
+test "rounds are cheap again once nearly all the links have gone" {
+  var small = trial(4).cluster
+  small.add_link(Link { seeker: 1, vacancy: 1, fit: 5 })
+  var shrunk = copy small
+  for id in 2..=5000 { shrunk.add_link(Link { seeker: id, vacancy: id, fit: 5 }) }
+  _ = shrunk.run_round()
+  for id in 2..=5000 {
+    shrunk.amend(Amendment { pair: Pair { seeker: id, vacancy: id }, fit: none })
+  }
+
+  expect shrunk.cost_of_round() < small.cost_of_round() * 5 / 4
 }

@@ -995,3 +995,90 @@ test "putting a pin back, or pinning in another order, doesn't change the report
     expect run_command("- --loss 20", "generate 30 10\n{lines}join\nround\n") == plain
   })
 }
+
+test "a graph can shrink to one link and grow again" with scenarios {
+  with_tool(() => {
+    input = """
+      link s1 v2 1
+      link s2 v3 2
+      link s3 v1 3
+      link s4 v2 4
+      link s5 v3 5
+      link s6 v1 6
+      link s7 v2 7
+      link s8 v3 8
+      link s9 v1 9
+      link s10 v2 10
+      link s11 v3 11
+      link s12 v1 12
+      link s13 v2 13
+      link s14 v3 14
+      link s15 v1 15
+      link s16 v2 16
+      link s17 v3 17
+      link s18 v1 18
+      link s19 v2 19
+      link s20 v3 20
+      link s21 v1 21
+      link s22 v2 22
+      link s23 v3 23
+      link s24 v1 24
+      link s25 v2 25
+      link s26 v3 26
+      link s27 v1 27
+      link s28 v2 28
+      link s29 v3 29
+      link s30 v1 30
+      link s31 v2 31
+      link s32 v3 32
+      link s33 v1 33
+      link s34 v2 34
+      link s35 v3 35
+      link s36 v1 36
+      link s37 v2 37
+      link s38 v3 38
+      link s39 v1 39
+      link s40 v2 40
+      round
+      close s2 to s40
+      round 2
+      link s7 v2 70
+      link s1 v1 9
+      round
+      """
+    expected = """
+      round 1: 1 worker, 40 links, 43 endpoints, 0 mirrors
+        links    40 placed, 0 recovered, 0 moved
+        loads    w1=40 (limit 48)
+        scores   the same as a single machine's
+          v2         120500  14 links, master w1, 0 mirrors
+          v1         112000  13 links, master w1, 0 mirrors
+          v3         112000  13 links, master w1, 0 mirrors
+          s38          2741  1 link, master w1, 0 mirrors
+      round 2: 1 worker, 1 link, 2 endpoints, 0 mirrors
+        links    0 placed, 0 recovered, 0 moved
+        changes  39 removed, 0 refitted
+        loads    w1=1 (limit 1)
+        scores   the same as a single machine's
+          s1         103925  1 link, master w1, 0 mirrors
+          v2           2798  1 link, master w1, 0 mirrors
+      round 3: 1 worker, 1 link, 2 endpoints, 0 mirrors
+        links    0 placed, 0 recovered, 0 moved
+        loads    w1=1 (limit 1)
+        scores   the same as a single machine's
+          v2          89836  1 link, master w1, 0 mirrors
+          s1           3878  1 link, master w1, 0 mirrors
+      round 4: 1 worker, 3 links, 4 endpoints, 0 mirrors
+        links    2 placed, 0 recovered, 0 moved
+        loads    w1=3 (limit 3)
+        scores   the same as a single machine's
+          s7          76784  1 link, master w1, 0 mirrors
+          s1          11075  2 links, master w1, 0 mirrors
+          v2          10328  2 links, master w1, 0 mirrors
+          v1           4466  1 link, master w1, 0 mirrors
+
+      """
+    expect run_command("- --brief --workers 1 --slack 20 --top 4", input)
+      == CommandResult { stdout: expected }
+  })
+}
