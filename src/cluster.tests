@@ -989,3 +989,61 @@ test "rounds are cheap again once nearly all the links have gone" {
 
   expect shrunk.cost_of_round() < small.cost_of_round() * 5 / 4
 }
+
+// A cluster with one link that stays, and a crowd of links and pins that doesn't.
+type Venue { cluster: Cluster, links: Int, pins: Int }
+
+fn venue(workers: Int, links: Int, pins: Int) -> Venue {
+  var cluster = trial(workers).cluster
+  for id in 0..=links {
+    cluster.add_link(Link { seeker: id, vacancy: id / 2, fit: 5 })
+  }
+
+  for id in 1..=pins { cluster.set_pin(Pin { endpoint: :seeker(id), worker: 1 }) }
+  Venue { cluster, links, pins }
+}
+
+fn Venue.thin_out(edit self, percent_left: Int) {
+  (links, pins) = (@links * percent_left / 100, @pins * percent_left / 100)
+  for id in links + 1..=@links {
+    @cluster.amend(Amendment { pair: Pair { seeker: id, vacancy: id / 2 }, fit: none })
+  }
+
+  for id in pins + 1..=@pins {
+    @cluster.set_pin(Pin { endpoint: :seeker(id), worker: none })
+  }
+
+  @links = links
+  @pins = pins
+}
+
+type Ebb = round | join | replace_worker(Mishap) | thin_out(network.Percent)
+type Ebbs = List<Ebb> where it.size <= 8
+
+fn Venue.apply(edit self, ebb: Ebb) {
+  match ebb {
+    :round => _ = @cluster.run_round()
+    :join => @cluster.join()
+    :replace_worker(mishap) => {
+      @cluster.schedule(Outage { worker: @cluster.last_worker, mishap })
+      @cluster.join()
+    }
+    :thin_out(percent_left) => @thin_out(percent_left)
+  }
+}
+
+test "links and pins that have gone cost later rounds nothing, however they went" (
+  ebbs: Ebbs,
+  extra_workers: Few,
+  has_links: Bool,
+  has_pins: Bool,
+) {
+  var small = venue(1 + extra_workers, 0, 0)
+  var shrunk = venue(1 + extra_workers, 2000 * Int(has_links), 2000 * Int(has_pins))
+  for ebb in [Ebb.round] + ebbs + [:thin_out(0)] {
+    small.apply(ebb)
+    shrunk.apply(ebb)
+  }
+
+  expect shrunk.cluster.cost_of_round() < small.cluster.cost_of_round() * 5 / 4
+}
