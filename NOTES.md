@@ -54,6 +54,7 @@
   `--keep-mirrors`. Such workers take turns, lowest number first. Each picks one link at a time, the one
   that adds the fewest mirrors, without seeing where earlier turns sent theirs. That isn't always the best
   set. After a join, evening out does this job. The report calls both "evening out the loads".
+- Once links or pins have gone, later rounds cost about what they would if those had never been there.
 - The `changes` line is printed only in a round with a removed or refitted link.
 
 ### Pins

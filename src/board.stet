@@ -58,7 +58,7 @@ pub type Board {
   attempt: Attempt? = none,
 }
   // No packet, round, failure, join or change to the links adds a pin, alters one or ends one.
-  claim every method except [set_pin] { identical(@pins, old @pins) }
+  claim every method except [set_pin] { @pins.entry_list() == (old @pins).entry_list() }
 
 pub fn Board.new(take members: List<WorkerId>, policy: Policy) -> Board {
   Board { members, policy }
@@ -359,6 +359,7 @@ fn Board.publish(edit self) {
   var attempt = @attempt.take() else panic("a round is under way")
   changes = @ledger.commit(take attempt.reports, @members)
   @newcomers.clear()
+  @pins.shrink_to_fit()  // Or each round's copy would be as large as the most pins there ever were.
   @told = Told { pins: @pins, members: @members }
   @outcome = Outcome { plan: attempt.plan, changes, dropped: replace(edit @dropped, []) }
 }

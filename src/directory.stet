@@ -96,6 +96,14 @@ pub fn Directory.take_changes(edit self) -> List<(Endpoint, Roster)> {
   changes
 }
 
+pub fn Directory.shrink_to_fit(edit self) {
+  claim self == old self
+
+  @holders.shrink_to_fit()
+  @pins.shrink_to_fit()
+  @changed.shrink_to_fit()
+}
+
 // The holders and totals are those on record, and the master is the pinned worker if that's a
 // holder. Otherwise it's the holder with the most links, and a tie goes to the lowest number.
 spec fn is_roster_of(roster: Roster, holders: [Holder], pinned: WorkerId?) -> Bool {

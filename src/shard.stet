@@ -181,3 +181,11 @@ pub fn Shard.mark_all_changed(edit self) {
 
   for end, _ in @replicas { @unannounced.add(end) }
 }
+
+pub fn Shard.shrink_to_fit(edit self) {
+  claim self == old self
+
+  @links.shrink_to_fit()
+  @replicas.shrink_to_fit()
+  @unannounced.shrink_to_fit()
+}

@@ -44,6 +44,18 @@ spec fn copies_received(letters: [Letter], link: Link) -> Int {
 
 pub fn Work.new(id: WorkerId, plan: Plan) -> Work { Work { id, plan } }
 
+// A copy of a Map or a Set gets a table as large as the original's, however little is left in it.
+// So without this, saving the work would go on costing what it did when there was the most.
+pub fn Work.shrink_to_fit(edit self) {
+  claim self == old self
+
+  @shard.shrink_to_fit()
+  @rosters.shrink_to_fit()
+  @directory.shrink_to_fit()
+  @wave.shrink_to_fit()
+  @gained.shrink_to_fit()
+}
+
 pub fn Work.perform(edit self, task: Task, letters: [Letter]) -> Mail {
   // No step loses or copies a link. One that was here or came by mail is here or in the new mail,
   // unless the board has removed it. One that's refitted is there at its new fit alone.

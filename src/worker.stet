@@ -54,7 +54,8 @@ fn Worker.perform(edit self, step: Int, task: Task) {
 // the work so far. If the same round begins again, a worker was dropped partway, and that work is
 // undone.
 fn Worker.keep_or_undo(edit self, plan: Plan) {
-  if @work is some(work) and work.plan.round < plan.round {
+  if edit @work is some(work) and work.plan.round < plan.round {
+    work.shrink_to_fit()
     @saved = work
   } else {
     @work = @saved else Work(@mailbox.address, plan)
