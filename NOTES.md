@@ -1,10 +1,7 @@
 # Notes
 
 ## Open questions about the spec
-- Should a pinned worker be master of an endpoint when it holds none of its links? The ticket on pins
-  chooses it ahead of the others, but rule 4 says that a master holds a link, and a pin can't move one
-  there. Rule 4 is kept: the usual choice is made, with no mark or warning, and the pin waits. So a pin
-  mostly helps with popular endpoints, which nearly every worker holds.
+None.
 
 ## Rules that must always hold
 1. Every link counts exactly once in every round, at its latest fit, and a removed link never counts
@@ -35,6 +32,14 @@
 - A bad network can end the run, since the board can't tell lost packets from a failed worker. At
   `--loss 70` it soon drops them all, and exits with 1.
 - A join's traffic, the uncapped number of workers and the splitting of room for shedding are accepted.
+- A pinned worker that holds none of the endpoint's links isn't its master. The pin waits, with no mark
+  or warning.
+- Pins play no part in placing or moving links, so shedding may take a pinned worker's last link of the
+  endpoint.
+- A pin to a worker that has failed or stalled is accepted.
+- Pins change the traffic, and so what a tick such as `fail w2 at 150` falls on, and which packets are lost
+  or repeated. That may change when a worker is dropped, and so where links end up.
+- Shedding may undo the evening out after a join, and even empty the newcomer.
 
 ### Links that end and change
 - Lines apply in order, to generated links too. A removed pair or a closed number can be linked again.
@@ -66,11 +71,7 @@
   order in which different endpoints are pinned.
 - A pin doesn't put its endpoint in a round. It waits for the first link, and outlasts the last.
 - It's a mistake to pin to a worker that hasn't joined by that line, or to unpin what isn't pinned at it.
-- A worker that has failed or stalled can still be pinned to. A pin to a dropped worker has no effect,
-  but stays until it's replaced or unpinned.
-- Pins play no part in placing or moving links, so shedding can take a pinned worker's last link of the
-  endpoint. They do change the traffic, and so what a tick such as `fail w2 at 150` falls on, and which
-  packets are lost or repeated. That can change when a worker is dropped.
+- A pin to a dropped worker has no effect, but stays until it's replaced or unpinned.
 - Each pin that's new, replaced or gone is one directory entry for its endpoint's home. When the workers
   change, every pin is sent again.
 

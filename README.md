@@ -87,6 +87,11 @@ are in src/protocol.stet.
 If a worker falls silent, the board drops it. The others go back to how the last round left them, and
 the round starts over.
 
+Shedding looks only at mirrors and the limit. So it may undo the evening out after a join, in that round or
+later, and even leave the newcomer with no links. To keep the loads even, use `--slack 0`, which holds every
+worker to an even share, rounded up. Or use `--keep-mirrors`, which turns shedding off, though new links can
+still fill a worker up to the limit. Either way there will usually be more mirrors.
+
 ## What's proved, checked and tested
 
 No rule is proved for a whole run. The proofs cover what the board or a worker does in one step, going by

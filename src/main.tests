@@ -1082,3 +1082,58 @@ test "a graph can shrink to one link and grow again" with scenarios {
       == CommandResult { stdout: expected }
   })
 }
+
+test "a pin that can't be followed waits with no mark, even for a failed worker" with scenarios {
+  with_tool(() => {
+    input = """
+      link s1 v1 50
+      pin v1 w2
+      pin s1 w3
+      round
+      fail w3
+      round
+      link s2 v1 30
+      pin s2 w3
+      round
+      """
+    expected = """
+      round 1: 3 workers, 1 link, 2 endpoints, 0 mirrors
+        links    1 placed, 0 recovered, 0 moved
+        loads    w1=1 w2=0 w3=0 (limit 1)
+        scores   the same as a single machine's
+          v1          10000  1 link, master w1, 0 mirrors
+          s1          10000  1 link, master w1, 0 mirrors
+      round 2: 2 workers, 1 link, 2 endpoints, 0 mirrors
+        dropped  w3 fell silent while starting, so the round started over
+        links    0 placed, 0 recovered, 0 moved
+        loads    w1=1 w2=0 (limit 1)
+        scores   the same as a single machine's
+          v1          10000  1 link, master w1, 0 mirrors
+          s1          10000  1 link, master w1, 0 mirrors
+      round 3: 2 workers, 2 links, 3 endpoints, 1 mirror
+        links    1 placed, 0 recovered, 0 moved
+        loads    w1=1 w2=1 (limit 1)
+        scores   the same as a single machine's
+          v1          18500  2 links, master w2 (pinned), 1 mirror
+          s1           6812  1 link, master w1, 0 mirrors
+          s2           4687  1 link, master w2, 0 mirrors
+
+      """
+    expect run_command("- --brief --workers 3 --slack 0 --all --keep-mirrors", input)
+      == CommandResult { stdout: expected }
+  })
+}
+
+test "shedding can empty a newcomer, unless mirrors are kept or there's no slack" with scenarios {
+  with_tool(() => {
+    even = "w1=12 w2=12 w3=12 w4=12 w5=12"
+    (options, loads) = each<(Str, Str)>(
+      ("--slack 100", "w1=24 w2=12 w3=12 w4=12 w5=0"),
+      ("--slack 100 --keep-mirrors", even),
+      ("--slack 0", even),
+    )
+
+    output = run_command("- {options}", "generate 60 1\nround\njoin\nround 5\n").stdout
+    expect output.lines().last_where(line => line.starts_with("  loads"))?.contains(loads) == true
+  })
+}
