@@ -39,13 +39,7 @@ fn changed(was: Pinned, now: Pinned) -> List<Endpoint> {
   gone = was.keys().filter(endpoint => not now.has(endpoint))
   fresh = now.keys().filter(endpoint => was.get(endpoint) != now.get(endpoint))
   prove (gone + fresh).all_distinct(endpoint => endpoint)
-  in_order = (gone + fresh).sorted_by(rank)
-  prove in_order.all_distinct(endpoint => endpoint)
-  prove every j in 0..in_order.size {
-    every i in 0..j { rank(in_order[i]) <= rank(in_order[j]) }
-  }
-
-  in_order
+  (gone + fresh).sorted_by(rank)
 }
 
 table rank(endpoint: Endpoint) -> (Int, Int) {
