@@ -30,7 +30,8 @@ None.
 - A round that starts over appoints its masters afresh. "One master for any given round" means the one
   that scores the try that's published.
 - A bad network can end the run, since the board can't tell lost packets from a failed worker. At
-  `--loss 70` it soon drops them all, and exits with 1.
+  `--loss 70` it soon drops them all, and exits with 1. The rule of 800 silent ticks stays, however many
+  workers there are.
 - A join's traffic, the uncapped number of workers and the splitting of room for shedding are accepted.
 - A pinned worker that holds none of the endpoint's links isn't its master. The pin waits, with no mark
   or warning.
@@ -84,8 +85,8 @@ None.
   in a later one, or never comes.
 - The board calls the workers at least every 20 ticks, and drops one at the first call that's due after
   800 ticks of silence in a round. The report names the step of the first call that it missed.
-- With more than about half of the packets lost, healthy workers are soon dropped too. Below that it takes
-  rare bad luck: at 45%, about once in a thousand rounds of 16 workers.
+- Lost packets can get healthy workers dropped too, and the more workers there are, the less loss that
+  takes. It can be well under half. README.md gives the figures.
 - A dropped worker never comes back, and its number isn't reused. If it's still running, it answers every
   packet that reaches it, and its memory is freed once no more can.
 - The loads are evened out after a join, unless every newcomer is dropped in that same round. Evening out

@@ -36,6 +36,22 @@ Only memory limits the numbers of workers and links, and running out of it exits
 Traffic grows at least with the square of the workers. A join makes each tell every other its load, which
 for 2000 of them takes 8 million packets and 1 GB.
 
+## How much loss the workers can bear
+
+The board can't tell lost packets from a failure, so it drops any worker that's silent for 800 ticks. A larger
+cluster has more workers to be unlucky, and longer rounds, so it bears less loss. These figures are for
+`generate 3000 1500` and one `round`, run with each seed from 1 up.
+
+| Workers | Seeds | Bears about | About half of the runs drop a healthy worker at |
+|-:|-:|-:|-:|
+| 16 | 100 | 45% | 54% |
+| 100 | 100 | 40% | 47% |
+| 400 | 40 | 36% | 43% |
+| 1000 | 20 | 35% | 41% |
+
+At the loss that it bears, no run dropped a worker, but at a point or two more, a few did. It's a matter of chance,
+which adds up over the rounds, so allow less for a long run. The scores stay right while any worker is left.
+
 ## Reading the output
 
     round 4: 4 workers, 11555 links, 4986 endpoints, 2258 mirrors
