@@ -163,6 +163,10 @@ what it knows, if the step doesn't stop the program. These are only tested, for 
 8. **A pin never changes a score.** All that's proved is that a pin doesn't alter the holders, count of links
    or total fit that a home gives out. The rule is checked in every round, since the single machine is never
    told of pins.
+9. **A script means the same, whichever line endings it has.** This is only tested, on generated scripts.
+10. **Scripts with the same pins in every round print the same.** The list of pins that the homes are to be
+    told, order included, depends only on the pins before and after, and not on the lines that made them.
+    That the rest of the run is then the same is only tested.
 
 **Checked in every round.** The program stops if one of these fails. It's proved that each check is there,
 but not that it always passes.
@@ -176,12 +180,17 @@ but not that it always passes.
 
 **How whole runs are tested.**
 - Generated runs with loss, repeats, joins, crashes, stalls, removals, refits and pins look inside the
-  workers for all eight rules. They judge each pass of shedding by itself, and each master, in every round.
+  workers for rules 1 to 8. They judge each pass of shedding by itself, and each master, in every round.
 - Runs with and without pins put every link on the same worker, if no packets are lost and failures strike at
   once. Otherwise a pin can change when a worker is dropped, and so where links end up.
 - A worker is failed at each tick of a round, of one in which the limit falls, and of one in which pins
   change. Stalled workers are seen to wake up and send stale links, scores and results, and the outcome is
   the same as if they never had.
+- Generated runs that reach the same pins by different lines have the same traffic and results, on a bad network.
+- In generated runs, a dropped worker that hasn't crashed is there for every packet that comes to it, and is
+  gone from memory once things have settled.
+- After links or pins have gone, a round asks for about as much memory as if they'd never come. Its time, and
+  the program's peak memory, are only measured by hand.
 - Each link that trimming picks is compared with every other move that it could have made, on small graphs.
 - How long the board waits for a silent worker is tested to the tick, with several falling silent at
   different times.
@@ -191,3 +200,4 @@ Four rounds of 3.3 million links on 16 workers, with a join and a crash, took a 
 On a million links, 120,000 lines of changes made no measurable difference. Closing half of the links on
 1000 workers, so that many had to trim, added 5 to 8 seconds.
 A million pins added about a second and 230 MB to three rounds of a million links.
+Replacing a worker 2000 times on 10,000 links took 14 MB if each one stalled, and 12 MB if each crashed.

@@ -1,5 +1,7 @@
 # Reviews
 
+All the bugs and questions below have since been settled. NOTES.md has the rules that hold today.
+
 ## 2027-01-09, at 54aa9c0 (after pins)
 
 One minor bug. No wrong score, lost link, lost pin or panic was found.
