@@ -260,23 +260,67 @@ fn Trial.expect_one_master_each(self) {
 
 type Few = Int where 0 <= it <= 4
 type Loss = Int where 0 <= it <= 40
-type Event = link(Few, Few, Fit) | crowd(Few) | join | outage(Few, Mishap, u8) | round
 
-fn Trial.apply(edit self, event: Event) {
-  match event {
+// One step of a drawn script.
+type Step =
+  | link(Few, Few, Fit)
+  | crowd(Few)
+  | join
+  | outage(Few, Mishap, u8)  // Worker 1 is spared, so that there's always one left.
+  | round
+  | amend(Few, Few, Fit?)
+  | amend_vacancy(Few, Fit?)
+  | empty_worker(Few)
+  | pin_seeker(Few, Few?)  // A pin is to worker 1 to 5, whether or not that's a member.
+  | pin_vacancy(Few, Few?)
+
+fn Step.is_pin(self) -> Bool { self is :pin_seeker(_, _) | :pin_vacancy(_, _) }
+
+fn Trial.follow(edit self, step: Step) {
+  match step {
     :link(seeker, vacancy, fit) => @add(Link { seeker, vacancy, fit })
     :crowd(seekers) => @generate(2 * seekers, 6)
-    :outage(other, mishap, after) => {
-      // Worker 1 is spared, so that there's always one left.
-      @cluster.schedule(Outage { worker: 2 + other, mishap, after })
-    }
     :join => @cluster.join()
+    :outage(other, mishap, after) => @cluster.schedule(Outage { worker: 2 + other, mishap, after })
     :round => @round()
+    :amend(seeker, vacancy, fit) => @amend(seeker, vacancy, fit)
+    :amend_vacancy(vacancy, fit) => @amend_where(fit, link => link.vacancy == vacancy)
+    :empty_worker(other) => @empty(1 + other)
+    :pin_seeker(id, other) => @pin(:seeker(id), other.map(number => 1 + number))
+    :pin_vacancy(id, other) => @pin(:vacancy(id), other.map(number => 1 + number))
   }
 }
 
+// What a drawn script is mostly about.
+type Topic = machines | changes | pins
+
+// Every kind of step is drawn about equally often, which would bury a few changes or pins under
+// crowds and joins. So a script keeps just one in this many of a kind, or none at all.
+table rarity(topic: Topic, step: Step) -> Int? {
+  :pins     | :pin_seeker(_, _) or :pin_vacancy(_, _) or :round => 1
+  :pins     | :amend(_, _, _) or :amend_vacancy(_, _) or :empty_worker(_) => 4
+  :pins     | _                                       => 20
+  _         | :pin_seeker(_, _) or :pin_vacancy(_, _) => none
+  :changes  | :amend(_, _, _) or :amend_vacancy(_, _) or :empty_worker(_) => 1
+  :changes  | _                                       => 5
+  :machines | :amend(_, _, _) or :amend_vacancy(_, _) or :empty_worker(_) => none
+  :machines | _                                       => 1
+}
+
+// Five lists make up for the steps that aren't kept. In a record, they'd be drawn far shorter.
+type Draw = [List<Step>; 5]
+
+fn script(topic: Topic, draw: Draw) -> List<Step> {
+  var kept = List<Step>()
+  for at, step in draw.flat_map(list => list) {
+    if rarity(topic, step) is some(period) and at % period == 0 { kept.push(step) }
+  }
+
+  kept
+}
+
 test "the rules hold in every round, whatever the network and the machines do" (
-  events: List<Event>,
+  draw: Draw,
   extra_workers: Few,
   slack: u8,
   loss: Loss,
@@ -284,7 +328,7 @@ test "the rules hold in every round, whatever the network and the machines do" (
   seed: u32,
 ) {
   var run = trial(1 + extra_workers, Faults { loss, repeats }, seed, slack)
-  for event in events { run.apply(event) }
+  for step in script(:machines, draw) { run.follow(step) }
   run.round()
 }
 
@@ -645,10 +689,8 @@ test "changes that cancel out leave no trace, even in the traffic" {
   expect busy.cluster.board.ledger == plain.cluster.board.ledger
 }
 
-type Change = other(Event) | amend(Few, Few, Fit?) | amend_vacancy(Few, Fit?) | empty_worker(Few)
-
 test "the rules hold as links end and change, whatever the network and the machines do" (
-  changes: List<Change>,
+  draw: Draw,
   extra_workers: Few,
   slack: Few,
   sheds_mirrors: Bool,
@@ -659,22 +701,13 @@ test "the rules hold as links end and change, whatever the network and the machi
   var run = trial(1 + extra_workers, Faults { loss, repeats }, seed, u16(10 * slack), sheds_mirrors)
   run.add_grid()
   run.round()
-  for change in changes { run.change(change) }
+  for step in script(:changes, draw) { run.follow(step) }
   run.round()
 }
 
-// Links every other pair of the seekers and vacancies that a Change can name.
+// Links every other pair of the seekers and vacancies that a Step can name.
 fn Trial.add_grid(edit self) {
   for at in 0..25 by 2 { @add(Link { seeker: at / 5, vacancy: at % 5, fit: 1 + at }) }
-}
-
-fn Trial.change(edit self, change: Change) {
-  match change {
-    :other(event) => @apply(event)
-    :amend(seeker, vacancy, fit) => @amend(seeker, vacancy, fit)
-    :amend_vacancy(vacancy, fit) => @amend_where(fit, link => link.vacancy == vacancy)
-    :empty_worker(other) => @empty(1 + other)
-  }
 }
 
 // Removes every link that the last round left on a worker.
@@ -728,20 +761,8 @@ test "every link can be removed, and linked again" {
   expect run.cluster.board.ledger.scores() == single_machine.score_round(links, Map())
 }
 
-// A pin is to worker 1 to 5, whether or not that's a member.
-type Line = change(Change) | pin_seeker(Few, Few?) | pin_vacancy(Few, Few?) | round
-
-fn Trial.follow(edit self, line: Line) {
-  match line {
-    :change(change) => @change(change)
-    :pin_seeker(id, other) => @pin(:seeker(id), other.map(number => 1 + number))
-    :pin_vacancy(id, other) => @pin(:vacancy(id), other.map(number => 1 + number))
-    :round => @round()
-  }
-}
-
 test "the rules hold as pins come and go, whatever the network and the machines do" (
-  lines: List<Line>,
+  draw: Draw,
   extra_workers: Few,
   slack: Few,
   sheds_mirrors: Bool,
@@ -752,12 +773,12 @@ test "the rules hold as pins come and go, whatever the network and the machines 
   var run = trial(1 + extra_workers, Faults { loss, repeats }, seed, u16(10 * slack), sheds_mirrors)
   run.add_grid()
   for id in 0..5 { run.pin(:vacancy(id), 1 + id) }
-  for line in lines { run.follow(line) }
+  for step in script(:pins, draw) { run.follow(step) }
   run.round()
 }
 
 test "pins change no score, and no link's worker" (
-  lines: List<Line>,
+  draw: Draw,
   extra_workers: Few,
   slack: Few,
   sheds_mirrors: Bool,
@@ -766,15 +787,11 @@ test "pins change no score, and no link's worker" (
   plain.add_grid()
   var pinned = copy plain
   for id in 0..5 { pinned.pin(:vacancy(id), 1 + id) }
-  for line in lines + [:round] {
+  for drawn in script(:pins, draw) + [:round] {
     // Pins change the traffic, so only an outage that strikes at once is in the same round of both.
-    step = match line {
-      :change(:other(:outage(other, mishap, _))) => Line.change(:other(:outage(other, mishap, 0)))
-      else => line
-    }
-
+    step = if drawn is :outage(other, mishap, _) { Step.outage(other, mishap, 0) } else { drawn }
     pinned.follow(step)
-    if step is :change(_) | :round { plain.follow(step) }
+    if not step.is_pin() { plain.follow(step) }
     expect pinned.cluster.board.ledger.owners == plain.cluster.board.ledger.owners
     expect pinned.cluster.board.ledger.scores() == plain.cluster.board.ledger.scores()
   }
@@ -910,7 +927,7 @@ table Weather | loss: network.Percent {
 }
 
 test "a dropped worker is kept for as long as packets come to it, and then let go" (
-  events: List<Event>,
+  draw: Draw,
   extra_workers: Few,
   weather: Weather,
   repeats: network.Percent,
@@ -920,14 +937,14 @@ test "a dropped worker is kept for as long as packets come to it, and then let g
   var census = Census {}
   run.add_grid()
   {
-    for event in events {
-      if event is :outage(other, mishap, _) {
+    for step in script(:machines, draw) {
+      if step is :outage(other, mishap, _) {
         // A script can fail or stall each worker only once.
         if census.mishaps.has(2 + other) { continue }
         census.mishaps[2 + other] = mishap
       }
 
-      if event is :round { census.round(edit run.cluster) } else { run.apply(event) }
+      if step is :round { census.round(edit run.cluster) } else { run.follow(step) }
     }
 
     while not census.round(edit run.cluster) {}
@@ -942,7 +959,7 @@ fn Trial.latest_pins(self) -> Map<Endpoint, WorkerId?> {
 }
 
 test "only the pins that each round has count, and not the lines that led to them" (
-  lines: List<Line>,
+  draw: Draw,
   extra_workers: Few,
   loss: Loss,
   repeats: network.Percent,
@@ -952,8 +969,8 @@ test "only the pins that each round has count, and not the lines that led to the
   busy.add_grid()
   var direct = copy busy
   for id in 0..5 { busy.pin(:vacancy(id), 1 + id) }
-  for line in lines + [:round, :change(:other(:join)), :round] {
-    if line is :round | :change(:other(:round)) {
+  for step in script(:pins, draw) + [:round, :join, :round] {
+    if step is :round {
       // This one is told only what has changed, at the last moment and in a random order.
       known = direct.latest_pins()
       var changed =
@@ -964,8 +981,8 @@ test "only the pins that each round has count, and not the lines that led to the
       expect busy.round() == direct.round()
       expect busy.cluster.board.ledger == direct.cluster.board.ledger
     } else {
-      busy.follow(line)
-      if line is :change(_) { direct.follow(line) }
+      busy.follow(step)
+      if not step.is_pin() { direct.follow(step) }
     }
   }
 }
