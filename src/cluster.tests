@@ -319,17 +319,27 @@ fn script(topic: Topic, draw: Draw) -> List<Step> {
   kept
 }
 
+// The drawn workers and network that a script runs on.
+data World { extra_workers: Few, loss: Loss, repeats: network.Percent, seed: u32 }
+
+fn World.trial(self, slack: u16, sheds_mirrors: Bool = true) -> Trial {
+  faults = Faults { loss: @loss, repeats: @repeats }
+  trial(1 + @extra_workers, faults, @seed, slack, sheds_mirrors)
+}
+
+// Each topic has a test of its own that calls this. Stet draws more scripts for a quick test than
+// for a slow one, so in a single test the crowds would use up the other topics' time.
+fn Trial.play(edit self, topic: Topic, draw: Draw) {
+  for step in script(topic, draw) + [:round] { @follow(step) }
+}
+
 test "the rules hold in every round, whatever the network and the machines do" (
   draw: Draw,
-  extra_workers: Few,
+  world: World,
   slack: u8,
-  loss: Loss,
-  repeats: network.Percent,
-  seed: u32,
 ) {
-  var run = trial(1 + extra_workers, Faults { loss, repeats }, seed, slack)
-  for step in script(:machines, draw) { run.follow(step) }
-  run.round()
+  var run = world.trial(slack)
+  run.play(:machines, draw)
 }
 
 test "the rules hold for a crowd that arrives over several rounds" {
@@ -397,22 +407,27 @@ test "a bad network changes the traffic, but not where links and masters are" {
   }
 }
 
-test "a worker may crash or stall at any tick of a round" {
-  var before = trial(3, Faults { loss: 10, repeats: 20 })
-  before.generate(10, 4)
-  before.round()
-  before.cluster.join()
-  before.generate(10, 4)
-  var undisturbed = copy before
-  mishap = each(Mishap.all)
+// For each tick of the next round, fails one of workers 1 to 4 at that tick, in a copy of the
+// trial. Just that worker is dropped, in that round or the one after.
+fn Trial.expect_recovery_at_every_tick(self, mishap: Mishap) {
+  var undisturbed = copy self
   for after in 0..=undisturbed.round().ticks {
-    var run = copy before
+    var run = copy self
     worker = 1 + after % 4
     run.cluster.schedule(Outage { worker, mishap, after })
     dropped = run.round().outcome.dropped + run.round().outcome.dropped
     expect dropped.map(drop => drop.worker) == [worker]
     expect run.is_intact()
   }
+}
+
+test "a worker may crash or stall at any tick of a round" {
+  var run = trial(3, Faults { loss: 10, repeats: 20 })
+  run.generate(10, 4)
+  run.round()
+  run.cluster.join()
+  run.generate(10, 4)
+  run.expect_recovery_at_every_tick(each(Mishap.all))
 }
 
 test "a stalled worker wakes up and sends stale mail, which changes nothing" {
@@ -691,18 +706,14 @@ test "changes that cancel out leave no trace, even in the traffic" {
 
 test "the rules hold as links end and change, whatever the network and the machines do" (
   draw: Draw,
-  extra_workers: Few,
+  world: World,
   slack: Few,
   sheds_mirrors: Bool,
-  loss: Loss,
-  repeats: network.Percent,
-  seed: u32,
 ) {
-  var run = trial(1 + extra_workers, Faults { loss, repeats }, seed, u16(10 * slack), sheds_mirrors)
+  var run = world.trial(u16(10 * slack), sheds_mirrors)
   run.add_grid()
   run.round()
-  for step in script(:changes, draw) { run.follow(step) }
-  run.round()
+  run.play(:changes, draw)
 }
 
 // Links every other pair of the seekers and vacancies that a Step can name.
@@ -727,25 +738,16 @@ test "workers that are left far above the limit give up just their excess" {
 }
 
 test "a worker may crash or stall at any tick of a round in which the limit falls" {
-  var before = trial(4, Faults { loss: 10, repeats: 20 }, slack: 0)
-  before.generate(12, 4)
-  before.round()
-  for worker in [3, 4] { before.empty(worker) }
-  before.amend_where(7, link => link.vacancy == 1)
-  before.amend_where(none, link => link.vacancy == 2)
-  before.add(Link { seeker: 1, vacancy: 2, fit: 5 })
-  var undisturbed = copy before
-  ticks = undisturbed.round().ticks
-  expect undisturbed.witness.tasks.count(task => task is :trim(_)) == 2
-  mishap = each(Mishap.all)
-  for after in 0..=ticks {
-    var run = copy before
-    worker = 1 + after % 4
-    run.cluster.schedule(Outage { worker, mishap, after })
-    dropped = run.round().outcome.dropped + run.round().outcome.dropped
-    expect dropped.map(drop => drop.worker) == [worker]
-    expect run.is_intact()
-  }
+  var run = trial(4, Faults { loss: 10, repeats: 20 }, slack: 0)
+  run.generate(12, 4)
+  run.round()
+  for worker in [3, 4] { run.empty(worker) }
+  run.amend_where(7, link => link.vacancy == 1)
+  run.amend_where(none, link => link.vacancy == 2)
+  run.add(Link { seeker: 1, vacancy: 2, fit: 5 })
+  run.expect_recovery_at_every_tick(each(Mishap.all))
+  run.round()
+  expect run.witness.tasks.count(task => task is :trim(_)) == 2
 }
 
 test "every link can be removed, and linked again" {
@@ -761,20 +763,21 @@ test "every link can be removed, and linked again" {
   expect run.cluster.board.ledger.scores() == single_machine.score_round(links, Map())
 }
 
+// Pins each vacancy of the grid to a different worker.
+fn Trial.pin_grid(edit self) {
+  for id in 0..5 { @pin(:vacancy(id), 1 + id) }
+}
+
 test "the rules hold as pins come and go, whatever the network and the machines do" (
   draw: Draw,
-  extra_workers: Few,
+  world: World,
   slack: Few,
   sheds_mirrors: Bool,
-  loss: Loss,
-  repeats: network.Percent,
-  seed: u32,
 ) {
-  var run = trial(1 + extra_workers, Faults { loss, repeats }, seed, u16(10 * slack), sheds_mirrors)
+  var run = world.trial(u16(10 * slack), sheds_mirrors)
   run.add_grid()
-  for id in 0..5 { run.pin(:vacancy(id), 1 + id) }
-  for step in script(:pins, draw) { run.follow(step) }
-  run.round()
+  run.pin_grid()
+  run.play(:pins, draw)
 }
 
 test "pins change no score, and no link's worker" (
@@ -786,7 +789,7 @@ test "pins change no score, and no link's worker" (
   var plain = trial(1 + extra_workers, slack: u16(10 * slack), sheds_mirrors: sheds_mirrors)
   plain.add_grid()
   var pinned = copy plain
-  for id in 0..5 { pinned.pin(:vacancy(id), 1 + id) }
+  pinned.pin_grid()
   for drawn in script(:pins, draw) + [:round] {
     // Pins change the traffic, so only an outage that strikes at once is in the same round of both.
     step = if drawn is :outage(other, mishap, _) { Step.outage(other, mishap, 0) } else { drawn }
@@ -798,25 +801,17 @@ test "pins change no score, and no link's worker" (
 }
 
 test "a worker may crash or stall at any tick of a round in which pins change" {
-  var before = trial(4, Faults { loss: 10, repeats: 20 }, slack: 0, sheds_mirrors: false)
-  before.generate(16, 4)
-  for id in 1..=3 { before.pin(:vacancy(id), 4) }
-  before.round()
-  before.pin(:vacancy(2), 3)
-  before.pin(:vacancy(3), none)
-  before.pin(:vacancy(4), 2)
-  if each(false, true) { before.cluster.join() }
-  var undisturbed = copy before
-  ticks = undisturbed.round().ticks
-  expect [1, 2, 4].map(id => undisturbed.master(:vacancy(id))) == [4, 3, 2]
-  mishap = each(Mishap.all)
-  for after in 0..=ticks {
-    var run = copy before
-    worker = 1 + after % 4
-    run.cluster.schedule(Outage { worker, mishap, after })
-    dropped = run.round().outcome.dropped + run.round().outcome.dropped
-    expect dropped.map(drop => drop.worker) == [worker]
-  }
+  var run = trial(4, Faults { loss: 10, repeats: 20 }, slack: 0, sheds_mirrors: false)
+  run.generate(16, 4)
+  for id in 1..=3 { run.pin(:vacancy(id), 4) }
+  run.round()
+  run.pin(:vacancy(2), 3)
+  run.pin(:vacancy(3), none)
+  run.pin(:vacancy(4), 2)
+  if each(false, true) { run.cluster.join() }
+  run.expect_recovery_at_every_tick(each(Mishap.all))
+  run.round()
+  expect [1, 2, 4].map(id => run.master(:vacancy(id))) == [4, 3, 2]
 }
 
 test "a pin outlasts every home that it's had" {
@@ -968,7 +963,7 @@ test "only the pins that each round has count, and not the lines that led to the
   var busy = trial(2 + extra_workers, Faults { loss, repeats }, seed)
   busy.add_grid()
   var direct = copy busy
-  for id in 0..5 { busy.pin(:vacancy(id), 1 + id) }
+  busy.pin_grid()
   for step in script(:pins, draw) + [:round, :join, :round] {
     if step is :round {
       // This one is told only what has changed, at the last moment and in a random order.
