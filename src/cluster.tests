@@ -1,337 +1,18 @@
 import sim
-import ./generate
-import ./graph { Endpoint, Fit, Pair, Scores }
+import ./graph { Endpoint, Pair }
 import ./ledger
-import ./plan { Plan }
-import ./protocol { Entry, Task }
+import ./protocol { Entry }
 import ./single_machine
-import ./work
+import ./trials/harness { Draw, Few, Loss, Step, Trial, World, script, trial }
+import ./work { Work }
 
-// A cluster, with what a single machine would know. Each round is checked against the rules in
-// NOTES.md by looking inside the workers, and not by trusting what they report.
-type Trial {
-  cluster: Cluster,
-  sheds_mirrors: Bool,
-  links: List<Link> = [],
-  pins: List<Pin> = [],  // Every pin and unpin so far, in order.
-  scores: Scores = Map(),
-  witness: Witness = Witness {},  // What it saw of the latest round.
+// These two let the tests in trials/ look inside a cluster.
+pub fn watch_round(edit cluster: Cluster, watch: fn(Cluster, Packet)) -> Round {
+  cluster.run_watched_round(watch)
 }
 
-// Which worker each link is on.
-type Layout = Map<Link, WorkerId>
-
-// Returns none if a worker has crashed, since its memory is gone.
-fn layout_of(cluster: Cluster) -> Layout? {
-  var layout: Layout = Map()
-  for id in cluster.board.members {
-    for link in try (try cluster.workers.get(id)).work?.shard.links {
-      expect layout.put(link, id) is none
-    }
-  }
-
-  layout
-}
-
-fn mirrors_in(layout: Layout) -> Int {
-  var replicas = Set<(Endpoint, WorkerId)>()
-  for link, id in layout {
-    for end in link.ends() { replicas.add((end, id)) }
-  }
-
-  replicas.size - Set.of(replicas.map(replica => replica.0)).size
-}
-
-// Looks at the workers between the steps of a round. So it sees what shedding did by itself, even
-// if links also arrive, are evened out or are recovered in that round.
-type Witness {
-  step: Int = 0,
-  tasks: List<Task> = [],  // The steps of the latest try at the round.
-  before_pass: Layout? = none,
-  stale: List<Packet> = [],  // What has come from workers that were already dropped.
-  savings: List<Int> = [],   // How many mirrors each pass of that try has shed.
-}
-
-fn Witness.watch(edit self, cluster: Cluster, packet: Packet) {
-  if packet.from != board_address and not cluster.board.members.has(packet.from) {
-    @stale.push(packet)
-  }
-
-  // When a step's first `go` arrives, every worker has done the last step and none has begun this.
-  :go(task) = packet.body else return
-  if packet.step <= @step { return }
-  @step = packet.step
-  if task is :begin(_) { self = Witness { step: @step, stale: @stale } }
-
-  // Links that are sent in one step have been stored by the end of the next.
-  if @tasks.last_items(2) is [:shed, _] { @judge_pass(cluster) }
-  if task is :shed { @before_pass = layout_of(cluster) }
-  @tasks.push(task)
-}
-
-fn Witness.judge_pass(edit self, cluster: Cluster) {
-  before = @before_pass.take() else return
-  after = layout_of(cluster) else return
-  expect Set.of(after.keys()) == Set.of(before.keys())
-  saving = mirrors_in(before) - mirrors_in(after)
-  expect after == before or saving > 0
-  @savings.push(saving)
-}
-
-fn trial(
-  workers: Int,
-  faults: Faults = Faults {},
-  seed: Int = 1,
-  slack: u16 = 20,
-  sheds_mirrors: Bool = true,
-) -> Trial {
-  Trial {
-    cluster: Cluster(Setup { workers, policy: Policy { slack, sheds_mirrors }, faults, seed }),
-    sheds_mirrors,
-  }
-}
-
-fn Trial.add(edit self, link: Link) {
-  if @links.any(known => known.ends() == link.ends()) { return }
-  @links.push(link)
-  @cluster.add_link(link)
-}
-
-// Does nothing unless the pair is linked.
-fn Trial.amend(edit self, seeker: Int, vacancy: Int, fit: Fit?) {
-  pair = Pair { seeker, vacancy }
-  at = @links.find_where(known => known.pair() == pair) else return
-  if fit is some(latest) { @links[at].fit = latest } else { @links.remove(at) }
-  @cluster.amend(Amendment { pair, fit })
-}
-
-// Gives the fit to each link that's chosen, or removes it.
-fn Trial.amend_where(edit self, fit: Fit?, is_chosen: fn(Link) -> Bool) {
-  for link in @links.filter(is_chosen) { @amend(link.seeker, link.vacancy, fit) }
-}
-
-fn Trial.pin(edit self, endpoint: Endpoint, worker: WorkerId?) {
-  @pins.push(Pin { endpoint, worker })
-  @cluster.set_pin(Pin { endpoint, worker })
-}
-
-fn Trial.generate(edit self, seekers: Int, vacancies: Int) {
-  var rng = random.new(@links.size)
-  for link in generate.links(edit rng, 100 + @links.size, seekers, vacancies) { @add(link) }
-}
-
-fn Trial.work(self, id: WorkerId) -> read work.Work {
-  @cluster.workers[id].work else panic("no work")
-}
-
-// A worker can crash too late in a round for the board to notice. Its memory is gone then.
-fn Trial.is_intact(self) -> Bool { @cluster.board.members.all(id => @cluster.workers.has(id)) }
-
-fn Trial.holders(self, endpoint: Endpoint) -> List<WorkerId> {
-  @cluster.board.members.filter(id => @work(id).shard.replicas.has(endpoint))
-}
-
-fn Trial.mirrors(self) -> Int { @scores.keys().sum(endpoint => @holders(endpoint).size - 1) }
-
-fn Trial.mirrors_reported(self) -> Int {
-  @cluster.board.ledger.results.values().sum(result => result.verdict.mirrors)
-}
-
-fn Trial.round(edit self) -> ignorable Round {
-  members_before = @cluster.board.outcome?.plan.members
-  mirrors_before = @mirrors_reported()
-  before = Map.of_pairs(@cluster.board.ledger.owners.map((link, id) => (link.pair(), (link, id))))
-  placed_before = @links.count(link => before.has(link.pair()))
-  var witness = Witness { step: @witness.step }
-  round = @cluster.run_watched_round((cluster, packet) => witness.watch(cluster, packet))
-  @witness = witness
-
-  // Both passes are made, and judged, in every round that has links from an earlier one.
-  expect @witness.savings.size == if @sheds_mirrors and placed_before > 0 { 2 } else { 0 }
-
-  @scores = single_machine.score_round(@links, @scores)
-  expect @cluster.board.ledger.scores() == @scores
-  @expect_changes(before, round.outcome)
-  @expect_chosen_masters()
-  @expect_preferred_workers(before, round.outcome.plan.limit)
-  if not @sheds_mirrors and round.outcome.plan.members.all(id => members_before?.has(id) == true) {
-    expect round.outcome.changes.moved == @excess(before, round.outcome.plan)
-  }
-
-  if members_before == round.outcome.plan.members and before.size == placed_before == @links.size {
-    // Only shedding has happened, so if any link has moved, there are fewer mirrors.
-    expect @mirrors_reported() <= mirrors_before - min(round.outcome.changes.moved, 1)
-  }
-
-  if @is_intact() {
-    @expect_each_link_on_one_worker(round.outcome.plan.limit)
-    @expect_one_master_each()
-  }
-
-  round
-}
-
-// Each pair's link and worker, as the last round left them.
-type Before = Map<Pair, (Link, WorkerId)>
-
-fn Trial.expect_changes(self, before: Before, outcome: Outcome) {
-  var expected = ledger.Changes { removed: before.size }
-  for link in @links {
-    (was, owner) = before.get(link.pair()) else {
-      expected.placed += 1
-      continue
-    }
-
-    expected.removed -= 1
-    if was.fit != link.fit { expected.refitted += 1 }
-    if not outcome.plan.members.has(owner) {
-      expected.recovered += 1
-    } else if @cluster.board.ledger.owners[link] != owner {
-      expected.moved += 1
-    }
-  }
-
-  expect outcome.changes == expected
-}
-
-// How far above the limit the members are left by the links that they keep from the last round.
-fn Trial.excess(self, before: Before, plan: Plan) -> Int {
-  owners = @links.filter_map(link => before.get(link.pair())?.1)
-  plan.members.sum(id => max(owners.count(owner => owner == id) - plan.limit, 0))
-}
-
-fn Trial.expect_each_link_on_one_worker(self, limit: Int) {
-  var owners = Map<Link, WorkerId>()
-  for id in @cluster.board.members {
-    expect @work(id).shard.links.size <= limit
-    for link in @work(id).shard.links { expect owners.put(link, id) is none }
-    expect Set.of(@work(id).rosters.keys()) == Set.of(@work(id).shard.replicas.keys())
-  }
-
-  expect Set.of(owners.keys()) == Set.of(@links)
-  expect owners == @cluster.board.ledger.owners
-}
-
-// Nothing moves after the new links are placed, so each one found the earlier ones where they are
-// now.
-fn Trial.expect_preferred_workers(self, before: Before, limit: Int) {
-  var loads = Map.of(@cluster.board.members, id => (id, 0)), held = Set<(WorkerId, Endpoint)>()
-  for link in @links.sorted_by(link => not before.has(link.pair())) {
-    owner = @cluster.board.ledger.owners[link]
-    best =
-      loads.keys().filter(id => loads[id] < limit and link.ends().all(end => held.has((id, end))))
-    if not before.has(link.pair()) { expect best.is_empty() or best.has(owner) }
-    loads[owner] += 1
-    for end in link.ends() { held.add((owner, end)) }
-  }
-}
-
-fn Trial.master(self, endpoint: Endpoint) -> WorkerId {
-  @cluster.board.ledger.results[endpoint].master
-}
-
-// The master is the worker of the latest pin if that has a link, or else the one with the most.
-fn Trial.expect_chosen_masters(self) {
-  var owners = Map<Endpoint, List<WorkerId>>()
-  for link, id in @cluster.board.ledger.owners {
-    for end in link.ends() { owners.get_or_insert(end, []).push(id) }
-  }
-
-  for end, ids in owners {
-    if @pins.last_where(pin => pin.endpoint == end)?.worker is some(pinned) and ids.has(pinned) {
-      expect @master(end) == pinned
-    } else {
-      expect @master(end)
-        == @cluster.board.members.min_by(id => (-ids.count(other => other == id), id))
-    }
-  }
-}
-
-fn Trial.expect_one_master_each(self) {
-  for endpoint, result in @cluster.board.ledger.results {
-    holders = @holders(endpoint)
-    expect holders.has(result.master) and result.verdict.mirrors == holders.size - 1
-    for id in holders {
-      expect @work(id).rosters[endpoint].master == result.master
-      expect @work(id).shard.replicas[endpoint].score == @scores[endpoint]
-    }
-  }
-}
-
-type Few = Int where 0 <= it <= 4
-type Loss = Int where 0 <= it <= 40
-
-// One step of a drawn script.
-type Step =
-  | link(Few, Few, Fit)
-  | crowd(Few)
-  | join
-  | outage(Few, Mishap, u8)  // Worker 1 is spared, so that there's always one left.
-  | round
-  | amend(Few, Few, Fit?)
-  | amend_vacancy(Few, Fit?)
-  | empty_worker(Few)
-  | pin_seeker(Few, Few?)  // A pin is to worker 1 to 5, whether or not that's a member.
-  | pin_vacancy(Few, Few?)
-
-fn Step.is_pin(self) -> Bool { self is :pin_seeker(_, _) | :pin_vacancy(_, _) }
-
-fn Trial.follow(edit self, step: Step) {
-  match step {
-    :link(seeker, vacancy, fit) => @add(Link { seeker, vacancy, fit })
-    :crowd(seekers) => @generate(2 * seekers, 6)
-    :join => @cluster.join()
-    :outage(other, mishap, after) => @cluster.schedule(Outage { worker: 2 + other, mishap, after })
-    :round => @round()
-    :amend(seeker, vacancy, fit) => @amend(seeker, vacancy, fit)
-    :amend_vacancy(vacancy, fit) => @amend_where(fit, link => link.vacancy == vacancy)
-    :empty_worker(other) => @empty(1 + other)
-    :pin_seeker(id, other) => @pin(:seeker(id), other.map(number => 1 + number))
-    :pin_vacancy(id, other) => @pin(:vacancy(id), other.map(number => 1 + number))
-  }
-}
-
-// What a drawn script is mostly about.
-type Topic = machines | changes | pins
-
-// Every kind of step is drawn about equally often, which would bury a few changes or pins under
-// crowds and joins. So a script keeps just one in this many of a kind, or none at all.
-table rarity(topic: Topic, step: Step) -> Int? {
-  :pins     | :pin_seeker(_, _) or :pin_vacancy(_, _) or :round => 1
-  :pins     | :amend(_, _, _) or :amend_vacancy(_, _) or :empty_worker(_) => 4
-  :pins     | _                                       => 20
-  _         | :pin_seeker(_, _) or :pin_vacancy(_, _) => none
-  :changes  | :amend(_, _, _) or :amend_vacancy(_, _) or :empty_worker(_) => 1
-  :changes  | _                                       => 5
-  :machines | :amend(_, _, _) or :amend_vacancy(_, _) or :empty_worker(_) => none
-  :machines | _                                       => 1
-}
-
-// Five lists make up for the steps that aren't kept. In a record, they'd be drawn far shorter.
-type Draw = [List<Step>; 5]
-
-fn script(topic: Topic, draw: Draw) -> List<Step> {
-  var kept = List<Step>()
-  for at, step in draw.flat_map(list => list) {
-    if rarity(topic, step) is some(period) and at % period == 0 { kept.push(step) }
-  }
-
-  kept
-}
-
-// The drawn workers and network that a script runs on.
-data World { extra_workers: Few, loss: Loss, repeats: network.Percent, seed: u32 }
-
-fn World.trial(self, slack: u16, sheds_mirrors: Bool = true) -> Trial {
-  faults = Faults { loss: @loss, repeats: @repeats }
-  trial(1 + @extra_workers, faults, @seed, slack, sheds_mirrors)
-}
-
-// Each topic has a test of its own that calls this. Stet draws more scripts for a quick test than
-// for a slow one, so in a single test the crowds would use up the other topics' time.
-fn Trial.play(edit self, topic: Topic, draw: Draw) {
-  for step in script(topic, draw) + [:round] { @follow(step) }
-}
+// Returns none if the worker has crashed, or hasn't begun a round.
+pub fn work_of(cluster: Cluster, id: WorkerId) -> read Work? { (try cluster.workers.get(id)).work }
 
 test "the rules hold in every round, whatever the network and the machines do" (
   draw: Draw,
@@ -404,20 +85,6 @@ test "a bad network changes the traffic, but not where links and masters are" {
     expect calm.round().traffic.packets < rough.round().traffic.packets
     expect calm.cluster.board.ledger.owners == rough.cluster.board.ledger.owners
     expect calm.cluster.board.ledger.results == rough.cluster.board.ledger.results
-  }
-}
-
-// For each tick of the next round, fails one of workers 1 to 4 at that tick, in a copy of the
-// trial. Just that worker is dropped, in that round or the one after.
-fn Trial.expect_recovery_at_every_tick(self, mishap: Mishap) {
-  var undisturbed = copy self
-  for after in 0..=undisturbed.round().ticks {
-    var run = copy self
-    worker = 1 + after % 4
-    run.cluster.schedule(Outage { worker, mishap, after })
-    dropped = run.round().outcome.dropped + run.round().outcome.dropped
-    expect dropped.map(drop => drop.worker) == [worker]
-    expect run.is_intact()
   }
 }
 
@@ -716,17 +383,6 @@ test "the rules hold as links end and change, whatever the network and the machi
   run.play(:changes, draw)
 }
 
-// Links every other pair of the seekers and vacancies that a Step can name.
-fn Trial.add_grid(edit self) {
-  for at in 0..25 by 2 { @add(Link { seeker: at / 5, vacancy: at % 5, fit: 1 + at }) }
-}
-
-// Removes every link that the last round left on a worker.
-fn Trial.empty(edit self, worker: WorkerId) {
-  owners = @cluster.board.ledger.owners
-  @amend_where(none, link => owners.get(link) == worker)
-}
-
 test "workers that are left far above the limit give up just their excess" {
   var run = trial(8, slack: each(0, 20), sheds_mirrors: false)
   run.generate(100, 20)
@@ -761,11 +417,6 @@ test "every link can be removed, and linked again" {
   for link in links { run.add(link) }
   run.round()
   expect run.cluster.board.ledger.scores() == single_machine.score_round(links, Map())
-}
-
-// Pins each vacancy of the grid to a different worker.
-fn Trial.pin_grid(edit self) {
-  for id in 0..5 { @pin(:vacancy(id), 1 + id) }
 }
 
 test "the rules hold as pins come and go, whatever the network and the machines do" (
