@@ -6,10 +6,14 @@ with scenarios
 
 pub const tiny = "link s1 v1 60\nlink s1 v2 30\nlink s2 v1 40\nround 2\n"
 
-// Runs the command on a new machine, which has `tiny` in a file of that name.
-pub fn run_tool(arguments: Str, input: Str = "") -> CommandResult {
+// Runs the command on a new machine, which by default has `tiny` in a file of that name.
+pub fn run_tool(
+  arguments: Str,
+  input: Str = "",
+  files: [(Str, [u8])] = [("tiny", tiny)],
+) -> CommandResult {
   var result = CommandResult {}
-  scenarios.run(main, autostart: false, files: [("tiny", tiny)], () => {
+  scenarios.run(main, autostart: false, files: files, () => {
     result = run_command(arguments, input)
   })
 

@@ -172,3 +172,26 @@ test "the run stops when no worker can be reached" {
   expect run_tool("tiny --loss 100")
     == CommandResult { exit_code: 1, stderr: "mirrors: round 1: no workers are left\n" }
 }
+
+test "the earlier rounds are still printed when the last workers are lost" {
+  script = """
+    link s1 v1 60
+    link s2 v1 40
+    round
+    fail w1
+    stall w2
+    round
+    """
+  stdout = """
+    round 1: 2 workers, 2 links, 3 endpoints, 1 mirror
+      links    2 placed, 0 recovered, 0 moved
+      loads    w1=1 w2=1 (limit 1)
+      scores   the same as a single machine's
+        v1          18500  2 links, master w1, 1 mirror
+        s1           6600  1 link, master w1, 0 mirrors
+        s2           4900  1 link, master w2, 0 mirrors
+
+    """
+  expect run_tool("- --brief --workers 2 --slack 20 --all", script)
+    == CommandResult { exit_code: 1, stdout, stderr: "mirrors: round 2: no workers are left\n" }
+}
