@@ -2,28 +2,10 @@
 // excess to those below it.
 part proofs/balance
 
-import ./directory { Roster }
-import ./graph { Endpoint, Link }
-import ./placement { Load, room_on }
+import ./directory { Rosters }
+import ./graph { Link }
+import ./moving { Load, Move, Offer, are_moves_of, offered_by, room_on, sent_to }
 import ./plan { WorkerId }
-
-// Leave for one worker to send up to `room` links to another.
-pub data Offer { worker: WorkerId, room: Int }
-
-pub data Move { link: Link, to: WorkerId }
-
-pub spec fn offered_by(offers: [Offer], worker: WorkerId) -> Int {
-  offers.sum(offer => if offer.worker == worker { max(offer.room, 0) } else { 0 })
-}
-
-pub spec fn sent_to(moves: [Move], worker: WorkerId) -> Int {
-  moves.count(move => move.to == worker)
-}
-
-// Each move is of one of these links, and none is moved twice.
-pub spec fn are_moves_of(moves: [Move], links: [Link]) -> Bool {
-  moves.all_distinct(move => move.link) and every move in moves { links.has(move.link) }
-}
 
 // One worker's leave to send some of its excess to another.
 data Transfer { giver: WorkerId, offer: Offer }
@@ -117,7 +99,7 @@ fn take_room(edit vacant: Deque<Offer>, wanted: Int) -> Offer {
 }
 
 // Links that share their quieter endpoint go together, so that it isn't mirrored.
-fn leaving_order(links: [Link], rosters: Map<Endpoint, Roster>) -> List<Link> {
+fn leaving_order(links: [Link], rosters: Rosters) -> List<Link> {
   proved require links.all_distinct(link => link)
   claim result.all_distinct(link => link) and every link in result { links.has(link) }
 
@@ -137,7 +119,7 @@ fn leaving_order(links: [Link], rosters: Map<Endpoint, Roster>) -> List<Link> {
 }
 
 // Fills each offer.
-pub fn moves(links: [Link], rosters: Map<Endpoint, Roster>, offers: [Offer]) -> List<Move> {
+pub fn moves(links: [Link], rosters: Rosters, offers: [Offer]) -> List<Move> {
   proved require links.all_distinct(link => link)
   claim are_moves_of(result, links)
   claim every worker: WorkerId { sent_to(result, worker) == offered_by(offers, worker) }

@@ -1,3 +1,5 @@
+import ./directory { Roster }
+
 test "no worker ends above its share, and none gives more than its excess" (sizes: List<u8>) {
   if sizes.is_empty() { return }
   loads = List.filled_by(sizes.size, worker => Load { worker, links: sizes[worker] })
@@ -18,7 +20,7 @@ test "no worker ends above its share, and none gives more than its excess" (size
 test "a seeker's links move together" {
   links =
     [(1, 1), (2, 1), (3, 1), (1, 2)].map(((seeker, vacancy)) => Link { seeker, vacancy, fit: 1 })
-  var rosters = Map<Endpoint, Roster>()
+  var rosters: Rosters = Map()
   for link in links {
     for end in link.ends() {
       rosters[end] = Roster {

@@ -8,6 +8,8 @@ import ./shard { Holding }
 // An endpoint across all the workers. The holders include the master, and the others are mirrors.
 pub data Roster { master: WorkerId, holders: List<WorkerId>, links: Int, fit: Int }
 
+pub type Rosters = Map<Endpoint, Roster>
+
 data Holder { worker: WorkerId, holding: Holding }
 
 pub type Directory {

@@ -1,17 +1,11 @@
 // Chooses a worker for each arriving link.
 import ./directory { Roster }
 import ./graph { Endpoint, Link }
+import ./moving { Load, room_on }
 import ./plan { WorkerId }
 
 // An endpoint is popular once it has more than this many links for each worker.
 const popular_links_per_worker = 2
-
-pub data Load { worker: WorkerId, links: Int }
-
-// How many more links a worker can take before it reaches a limit.
-pub spec fn room_on(loads: [Load], limit: Int, worker: WorkerId) -> Int {
-  loads.sum(load => if load.worker == worker { max(limit - load.links, 0) } else { 0 })
-}
 
 // Where an endpoint is held, and how many links it has in all.
 data Spread { holders: Set<WorkerId> = Set(), links: Int = 0 }

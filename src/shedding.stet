@@ -5,9 +5,9 @@
 // same time can't undo each other, and save at least as many mirrors as each giver expected.
 part proofs/shedding
 
-import ./balance { Move, Offer, are_moves_of, offered_by, sent_to }
-import ./directory { Roster }
+import ./directory { Rosters }
 import ./graph { Endpoint, Link }
+import ./moving { Move, Offer, are_moves_of, offered_by, sent_to }
 import ./plan { Plan, WorkerId }
 
 // The givers of one pass are the takers of the other.
@@ -61,8 +61,6 @@ pub fn split_room(plan: Plan, pass: Pass, worker: WorkerId, load: Int) -> List<(
 
   parts
 }
-
-pub type Rosters = Map<Endpoint, Roster>
 
 spec fn is_holder(rosters: Rosters, end: Endpoint, worker: WorkerId) -> Bool {
   rosters.get(end) is some(roster) and roster.holders.has(worker)

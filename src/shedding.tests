@@ -1,3 +1,5 @@
+import ./directory { Roster }
+
 type Few = Int where 0 <= it <= 3
 
 // Which worker each link is on.

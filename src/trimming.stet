@@ -1,10 +1,10 @@
 // Decides which links a worker gives away when the limit has fallen below its load.
 //
 // It picks one link at a time: the one that adds the fewest mirrors, given those picked before.
-import ./balance { Move, Offer, are_moves_of, offered_by, sent_to }
+import ./directory { Rosters }
 import ./graph { Endpoint, Link }
+import ./moving { Move, Offer, are_moves_of, offered_by, sent_to }
 import ./plan { WorkerId }
-import ./shedding { Rosters }
 
 // Where an endpoint is held, which links it had on the giver, and how many of those are left.
 data Spread { holders: Set<WorkerId>, links: List<Link> = [], left: Int = 0 }

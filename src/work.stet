@@ -1,10 +1,11 @@
 // What a worker knows, and what it does in each step of a round. It sees only its own state and its
 // mail.
-import ./balance { Move, Offer, offered_by, sent_to }
-import ./directory { Directory, Roster }
+import ./balance
+import ./directory { Directory, Roster, Rosters }
 import ./graph { Endpoint, Link }
 import ./mailbox { Letter, Mail }
-import ./placement { Load, Placer, room_on }
+import ./moving { Load, Move, Offer, offered_by, room_on, sent_to }
+import ./placement { Placer }
 import ./plan { Plan, WorkerId }
 import ./protocol { Address, Task, Verdict, board_address, copies_in, points_in, revised_in }
 import ./scoring { Partials, Standing, Standings }
@@ -17,7 +18,7 @@ pub type Work {
   pub readonly plan: Plan,
   pub readonly shard: Shard = Shard(),
   // The roster of each endpoint that's held here, as of the last `appoint`.
-  pub readonly rosters: Map<Endpoint, Roster> = Map(),
+  pub readonly rosters: Rosters = Map(),
   directory: Directory = Directory(),
   wave: List<Parcel> = [],    // The links that this worker has been given to place.
   gained: Set<Link> = Set(),  // The links that have come here in this round.
