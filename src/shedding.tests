@@ -1,31 +1,8 @@
-import ./directory { Roster }
+import ./layout { Layout, links_on, mirrors, rosters_of }
 
 type Few = Int where 0 <= it <= 3
 
-// Which worker each link is on.
-type Layout = Map<Link, WorkerId>
-
 fn link(seeker: Few, vacancy: Few) -> Link { Link { seeker, vacancy, fit: 1 } }
-
-fn rosters_of(layout: Layout) -> Map<Endpoint, Roster> {
-  var rosters = Map<Endpoint, Roster>()
-  for held, worker in layout {
-    for end in held.ends() {
-      empty = Roster { master: worker, holders: [], links: 0, fit: 0 }
-      rosters.get_or_insert(end, empty).holders.push_unique(worker)
-    }
-  }
-
-  rosters
-}
-
-fn mirrors(layout: Layout) -> Int {
-  rosters_of(layout).values().sum(roster => roster.holders.size - 1)
-}
-
-fn links_on(layout: Layout, worker: WorkerId) -> List<Link> {
-  layout.filter((_, owner) => owner == worker).keys()
-}
 
 test "a stray link joins its endpoints, if there's room" {
   layout: Layout =

@@ -1,29 +1,11 @@
-import ./directory { Roster }
-
-// Which worker each link is on. Worker 0 is the giver.
-type Layout = Map<Link, WorkerId>
+import ./layout { Layout, links_on, mirrors, rosters_of }
 
 fn layout_of(links: [(Int, Int, WorkerId)]) -> Layout {
   Map.of(links, ((seeker, vacancy, worker)) => (Link { seeker, vacancy, fit: 1 }, worker))
 }
 
-fn rosters_of(layout: Layout) -> Rosters {
-  var rosters: Rosters = Map()
-  for link, worker in layout {
-    for end in link.ends() {
-      empty = Roster { master: worker, holders: [], links: 0, fit: 0 }
-      rosters.get_or_insert(end, empty).holders.push_unique(worker)
-    }
-  }
-
-  rosters
-}
-
-fn mirrors(layout: Layout) -> Int {
-  rosters_of(layout).values().sum(roster => roster.holders.size - 1)
-}
-
-fn givers_links(layout: Layout) -> List<Link> { layout.filter((_, owner) => owner == 0).keys() }
+// Worker 0 is the giver.
+fn givers_links(layout: Layout) -> List<Link> { links_on(layout, 0) }
 
 fn after(take layout: Layout, made: [Move]) -> Layout {
   for move in made { layout[move.link] = move.to }

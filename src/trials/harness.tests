@@ -5,6 +5,7 @@ import ../board { Outcome, Policy }
 import ../cluster { Cluster, Mishap, Outage, Round, Setup, watch_round, work_of }
 import ../generate
 import ../graph { Amendment, Endpoint, Fit, Link, Pair, Scores }
+import ../layout { Layout, mirrors }
 import ../ledger { Changes }
 import ../network { Faults, Percent }
 import ../pins { Pin }
@@ -319,13 +320,10 @@ fn Witness.judge_pass(edit self, cluster: Cluster) {
   before = @before_pass.take() else return
   after = layout_of(cluster) else return
   expect Set.of(after.keys()) == Set.of(before.keys())
-  saving = mirrors_in(before) - mirrors_in(after)
+  saving = mirrors(before) - mirrors(after)
   expect after == before or saving > 0
   @savings.push(saving)
 }
-
-// Which worker each link is on.
-type Layout = Map<Link, WorkerId>
 
 // Returns none if a worker has crashed, since its memory is gone.
 fn layout_of(cluster: Cluster) -> Layout? {
@@ -335,15 +333,6 @@ fn layout_of(cluster: Cluster) -> Layout? {
   }
 
   layout
-}
-
-fn mirrors_in(layout: Layout) -> Int {
-  var replicas = Set<(Endpoint, WorkerId)>()
-  for link, id in layout {
-    for end in link.ends() { replicas.add((end, id)) }
-  }
-
-  replicas.size - Set.of(replicas.map(replica => replica.0)).size
 }
 
 // ---- Drawn scripts ----
