@@ -270,7 +270,7 @@ fn trimming_steps(loads: Map<WorkerId, Int>, limit: Int) -> List<Order> {
   }
 
   claim every task: Task {
-    task is :relieve(_) | :trim(_) | :announce or count_steps(result, task) == 0
+    task is :offer_all_room(_) | :trim(_) | :announce or count_steps(result, task) == 0
   }
 
   var tasks = List<Task>()
@@ -280,7 +280,7 @@ fn trimming_steps(loads: Map<WorkerId, Int>, limit: Int) -> List<Order> {
         == Int(not _rest.has(other) and loads.get(other) is some(links) and links > limit)
     }
 
-    if load > limit { tasks += [:relieve(worker), :trim(worker)] }
+    if load > limit { tasks += [:offer_all_room(worker), :trim(worker)] }
   }
 
   if not tasks.is_empty() { tasks.push(:announce) }

@@ -18,22 +18,22 @@ pub type Address = Int
 pub const board_address = 0
 
 pub type Task =
-  | begin(Plan)        // The board also tells each worker of its revised links and its pins.
-  | share_loads        // Workers tell each other how many links they hold.
-  | balance            // Those above an even share send their excess to those below it.
-  | relieve(WorkerId)  // Those with room offer all of it to that worker, which is above the limit.
-  | trim(WorkerId)     // That worker sends them its excess.
-  | offer_room(Pass)   // The takers of a pass offer their room to the givers.
-  | shed               // The givers send away links that keep needless mirrors alive.
-  | receive            // Nothing but taking in mail. The board hands a wave of links to a placer.
-  | look_up            // The placer asks the homes who holds its links' endpoints.
-  | answer(WorkerId)   // The homes answer that placer, and everyone tells it their load.
-  | place              // The placer sends each link to a worker.
-  | announce           // Workers tell the homes which of their holdings have changed.
-  | appoint            // The homes send each changed roster to its holders.
-  | gather             // Mirrors send their partial scores to the masters.
-  | apply              // Masters work out the new scores, for their mirrors and the board.
-  | finish             // Workers tell the board which links they've gained.
+  | begin(Plan)               // The board also tells workers of their revised links and pins.
+  | share_loads               // Workers tell each other how many links they hold.
+  | balance                   // Those above an even share send their excess to those below it.
+  | offer_all_room(WorkerId)  // Those with room offer it to that worker, which is above the limit.
+  | trim(WorkerId)            // That worker sends them its excess.
+  | offer_room(Pass)          // The takers of a pass offer their room to the givers.
+  | shed                      // The givers send away links that keep needless mirrors alive.
+  | receive                   // Workers only read mail. The board hands a placer a wave of links.
+  | look_up                   // The placer asks the homes who holds its links' endpoints.
+  | answer(WorkerId)          // The homes answer that placer, and everyone tells it their load.
+  | place                     // The placer sends each link to a worker.
+  | announce                  // Workers tell the homes which of their holdings have changed.
+  | appoint                   // The homes send each changed roster to its holders.
+  | gather                    // Mirrors send their partial scores to the masters.
+  | apply                     // Masters work out the new scores, for their mirrors and the board.
+  | finish                    // Workers tell the board which links they've gained.
 
 // An endpoint's result for a round, from its master.
 pub data Verdict { score: Int, links: Int, mirrors: Int }

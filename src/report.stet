@@ -36,7 +36,7 @@ fn dropped_lines(round: Round) -> List<Text> {
 
 table activity(task: Task) -> Str {
   :begin(_)                                    => "starting"
-  :share_loads or :balance or :relieve(_) or :trim(_) => "evening out the loads"
+  :share_loads or :balance or :offer_all_room(_) or :trim(_) => "evening out the loads"
   :offer_room(_) or :shed                      => "shedding mirrors"
   :receive or :look_up or :answer(_) or :place => "placing links"
   :announce or :appoint                        => "updating the directory"

@@ -102,7 +102,7 @@ spec fn gain_at(
 }
 
 // A giver's picture of things, as they'll be after the moves that it has chosen so far.
-type Outlook {
+type Shedder {
   links: [Link],
   rosters: read Rosters,
   room: Map<WorkerId, Int>,
@@ -118,15 +118,15 @@ type Outlook {
   claim every link: Link { @sent_links.has(link) == is_moved(@chosen, link) }
   claim every sent: (Endpoint, WorkerId) { @sent_ends.has(sent) == brings(@chosen, sent.0, sent.1) }
 
-spec fn Outlook.gain(self) -> Int { gain(@links, @rosters, @chosen) }
+spec fn Shedder.gain(self) -> Int { gain(@links, @rosters, @chosen) }
 
 // The room on a taker that has been used, and that's still free.
-spec fn Outlook.allowance(self, worker: WorkerId) -> Int {
+spec fn Shedder.allowance(self, worker: WorkerId) -> Int {
   sent_to(@chosen, worker) + max(@room.get(worker) else 0, 0)
 }
 
 // The links that a giver still has of an endpoint.
-spec fn Outlook.bundle(self, endpoint: Endpoint) -> [Link] {
+spec fn Shedder.bundle(self, endpoint: Endpoint) -> [Link] {
   @links.filter(link => link.touches(endpoint) and not is_moved(@chosen, link))
 }
 
@@ -140,27 +140,27 @@ pub fn moves(links: [Link], rosters: Rosters, offers: [Offer]) -> List<Move> {
 
   if offers.is_empty() { return [] }
   room = Map.of(offers, offer => (offer.worker, offer.room))
-  var outlook = Outlook { links, rosters, room, links_here: count_ends(links) }
+  var shedder = Shedder { links, rosters, room, links_here: count_ends(links) }
   for (endpoint, its_links) in mirrored(links, rosters) {
-    invariant outlook.links == links and identical(outlook.rosters, rosters)
-    invariant outlook.gain() >= min(outlook.chosen.size, 1)
-    invariant every worker: WorkerId { outlook.allowance(worker) <= offered_by(offers, worker) }
+    invariant shedder.links == links and identical(shedder.rosters, rosters)
+    invariant shedder.gain() >= min(shedder.chosen.size, 1)
+    invariant every worker: WorkerId { shedder.allowance(worker) <= offered_by(offers, worker) }
 
-    bundle = its_links.filter(link => not outlook.sent_links.has(link))
-    prove bundle == outlook.bundle(endpoint) by {
+    bundle = its_links.filter(link => not shedder.sent_links.has(link))
+    prove bundle == shedder.bundle(endpoint) by {
       filter_twice(
         links,
         link => link.touches(endpoint),
-        link => not outlook.sent_links.has(link),
-        link => link.touches(endpoint) and not is_moved(outlook.chosen, link),
+        link => not shedder.sent_links.has(link),
+        link => link.touches(endpoint) and not is_moved(shedder.chosen, link),
       )
     }
 
-    to = outlook.best_taker(endpoint, bundle) else continue
-    outlook.send_bundle(endpoint, bundle, to)
+    to = shedder.best_taker(endpoint, bundle) else continue
+    shedder.send_bundle(endpoint, bundle, to)
   }
 
-  take outlook.chosen
+  take shedder.chosen
 }
 
 fn count_ends(links: [Link]) -> Map<Endpoint, Int> {
@@ -205,7 +205,7 @@ fn mirrored(links: [Link], rosters: Rosters) -> List<(Endpoint, List<Link>)> {
   groups.into_list().sorted_by(((_, group)) => group.size)
 }
 
-fn Outlook.best_taker(self, endpoint: Endpoint, bundle: [Link]) -> WorkerId? {
+fn Shedder.best_taker(self, endpoint: Endpoint, bundle: [Link]) -> WorkerId? {
   claim if result is some(to) {
     @can_take(endpoint, bundle, to) and @side_gains(endpoint, bundle, to) >= 0
   }
@@ -219,7 +219,7 @@ fn Outlook.best_taker(self, endpoint: Endpoint, bundle: [Link]) -> WorkerId? {
 }
 
 // How many fewer replicas there would be if the bundle went to a worker that holds its endpoint.
-fn Outlook.saving(self, endpoint: Endpoint, bundle: [Link], to: WorkerId) -> Int {
+fn Shedder.saving(self, endpoint: Endpoint, bundle: [Link], to: WorkerId) -> Int {
   claim result == 1 + @side_gains(endpoint, bundle, to)
 
   var saved = 1
@@ -236,7 +236,7 @@ fn Outlook.saving(self, endpoint: Endpoint, bundle: [Link], to: WorkerId) -> Int
 }
 
 // What a bundle's links would gain at their other ends, if each were the next to move.
-spec fn Outlook.side_gains(self, endpoint: Endpoint, bundle: [Link], to: WorkerId) -> Int {
+spec fn Shedder.side_gains(self, endpoint: Endpoint, bundle: [Link], to: WorkerId) -> Int {
   bundle.sum(link => gain_at(@links, @rosters, @chosen, other_end(link, endpoint), to))
 }
 
@@ -244,11 +244,11 @@ spec fn other_end(link: Link, end: Endpoint) -> Endpoint {
   if end == :seeker(link.seeker) { :vacancy(link.vacancy) } else { :seeker(link.seeker) }
 }
 
-spec fn Outlook.can_take(self, endpoint: Endpoint, bundle: [Link], to: WorkerId) -> Bool {
+spec fn Shedder.can_take(self, endpoint: Endpoint, bundle: [Link], to: WorkerId) -> Bool {
   is_holder(@rosters, endpoint, to) and @room.get(to) is some(room) and room >= bundle.size > 0
 }
 
-fn Outlook.send_bundle(edit self, endpoint: Endpoint, bundle: [Link], to: WorkerId) {
+fn Shedder.send_bundle(edit self, endpoint: Endpoint, bundle: [Link], to: WorkerId) {
   proved require bundle == @bundle(endpoint) and @can_take(endpoint, bundle, to)
   claim @links == old @links and identical(@rosters, old @rosters)
   claim @gain() >= (old self).gain() + 1 + (old self).side_gains(endpoint, bundle, to)
@@ -277,7 +277,7 @@ fn Outlook.send_bundle(edit self, endpoint: Endpoint, bundle: [Link], to: Worker
   }
 }
 
-fn Outlook.send(edit self, link: Link, to: WorkerId) {
+fn Shedder.send(edit self, link: Link, to: WorkerId) {
   proved require @links.has(link) and not is_moved(@chosen, link)
   claim @links == old @links and identical(@rosters, old @rosters)
   claim @chosen == old @chosen + [Move { link, to }]

@@ -7,7 +7,7 @@ import ./moving { Move, Offer, are_moves_of, offered_by, sent_to }
 import ./plan { WorkerId }
 
 // Where an endpoint is held, which links it had on the giver, and how many of those are left.
-data Spread { holders: Set<WorkerId>, links: List<Link> = [], left: Int = 0 }
+data HeldEnd { holders: Set<WorkerId>, links: List<Link> = [], left: Int = 0 }
 
 // The mirrors that a move adds, and then how many links its endpoints have on the giver. The fewer
 // those are, the sooner later moves free a replica.
@@ -18,18 +18,18 @@ data Candidate { move: Move, cost: Cost }
 fn is_cheaper(a: Candidate, b: Candidate) -> Bool { a.cost < b.cost }
 
 // A giver's picture of things, as they'll be after the moves that it has chosen so far.
-type Outlook {
+type Trimmer {
   staying: Set<Link>,
   room: Map<WorkerId, Int>,  // Only the takers that still have some.
-  spreads: Map<Endpoint, Spread>,
+  ends: Map<Endpoint, HeldEnd>,
   // Each link that's staying is in here, with no more mirrors than it would now add.
   queue: Heap<Candidate> = Heap(),
 }
   claim every _, room in @room { room > 0 }
 
-spec fn Outlook.room_on(self, worker: WorkerId) -> Int { @room.get(worker) else 0 }
+spec fn Trimmer.room_on(self, worker: WorkerId) -> Int { @room.get(worker) else 0 }
 
-spec fn Outlook.can_send(self, move: Move) -> Bool {
+spec fn Trimmer.can_send(self, move: Move) -> Bool {
   @staying.has(move.link) and @room.has(move.to)
 }
 
@@ -38,52 +38,52 @@ pub fn moves(links: [Link], rosters: Rosters, offers: [Offer], excess: Size) -> 
   claim are_moves_of(result, links) and result.size == excess
   claim every worker: WorkerId { sent_to(result, worker) <= offered_by(offers, worker) }
 
-  var outlook = Outlook {
+  var trimmer = Trimmer {
     staying: Set.of(links),
     room: Map.of(offers.filter(offer => offer.room > 0), offer => (offer.worker, offer.room)),
-    spreads: spreads_of(links, rosters),
+    ends: held_ends(links, rosters),
   }
 
   var chosen = List<Move>()
-  for link in links { outlook.enqueue(link) }
+  for link in links { trimmer.enqueue(link) }
   while chosen.size < excess {
     invariant are_moves_of(chosen, links)
-    invariant every link in outlook.staying { links.has(link) }
-    invariant every move in chosen { not outlook.staying.has(move.link) }
+    invariant every link in trimmer.staying { links.has(link) }
+    invariant every move in chosen { not trimmer.staying.has(move.link) }
     invariant every worker: WorkerId {
-      sent_to(chosen, worker) + outlook.room_on(worker) <= offered_by(offers, worker)
+      sent_to(chosen, worker) + trimmer.room_on(worker) <= offered_by(offers, worker)
     }
 
-    move = outlook.cheapest()
-    outlook.send(move)
+    move = trimmer.cheapest()
+    trimmer.send(move)
     chosen.push(move)
   }
 
   chosen
 }
 
-fn spreads_of(links: [Link], rosters: Rosters) -> Map<Endpoint, Spread> {
-  var spreads = Map<Endpoint, Spread>()
+fn held_ends(links: [Link], rosters: Rosters) -> Map<Endpoint, HeldEnd> {
+  var ends = Map<Endpoint, HeldEnd>()
   for link in links {
     for end in link.ends() {
-      edit spread =
-        spreads.get_or_insert_by(end, () => Spread { holders: Set.of(rosters[end].holders) })
-      spread.links.push(link)
-      spread.left += 1
+      edit held =
+        ends.get_or_insert_by(end, () => HeldEnd { holders: Set.of(rosters[end].holders) })
+      held.links.push(link)
+      held.left += 1
     }
   }
 
-  spreads
+  ends
 }
 
 // A link would go to the taker that holds more of its endpoints, and then to the one with the most
 // room. Returns none if all the room is used.
-fn Outlook.candidate(self, link: Link) -> Candidate? {
+fn Trimmer.candidate(self, link: Link) -> Candidate? {
   claim if result is some(candidate) {
     candidate.move.link == link and @room.has(candidate.move.to)
   }
 
-  (seeker, vacancy) = (@spreads[:seeker(link.seeker)], @spreads[:vacancy(link.vacancy)])
+  (seeker, vacancy) = (@ends[:seeker(link.seeker)], @ends[:vacancy(link.vacancy)])
   (added, _, to) = try @room
     .map((taker, room) => {
       (Int(not seeker.holders.has(taker)) + Int(not vacancy.holders.has(taker)), -room, taker)
@@ -93,12 +93,12 @@ fn Outlook.candidate(self, link: Link) -> Candidate? {
   Candidate { move: Move { link, to }, cost: (added - freed, seeker.left + vacancy.left) }
 }
 
-fn Outlook.enqueue(edit self, link: Link) {
+fn Trimmer.enqueue(edit self, link: Link) {
   if @candidate(link) is some(candidate) { @queue.push(candidate, is_cheaper) }
 }
 
-fn Outlook.cheapest(edit self) -> Move {
-  claim @can_send(result) and identical(self, Outlook { ..old self, queue: @queue })
+fn Trimmer.cheapest(edit self) -> Move {
+  claim @can_send(result) and identical(self, Trimmer { ..old self, queue: @queue })
 
   loop {
     queued = @queue.pop(is_cheaper) else panic("the excess is no more than the load")
@@ -111,7 +111,7 @@ fn Outlook.cheapest(edit self) -> Move {
   }
 }
 
-fn Outlook.send(edit self, move: Move) {
+fn Trimmer.send(edit self, move: Move) {
   proved require @can_send(move)
   claim every link: Link {
     @staying.has(link) == (link != move.link and (old @staying).has(link))
@@ -124,17 +124,17 @@ fn Outlook.send(edit self, move: Move) {
   @staying.swap_remove(move.link)
   @room[move.to] -= 1
   if @room[move.to] == 0 { @room.swap_remove(move.to) }
-  for end in move.link.ends() { @spreads[end].left -= 1 }
+  for end in move.link.ends() { @ends[end].left -= 1 }
   for end in move.link.ends() { @bring(end, move.to) }
 }
 
 // An endpoint's other links add fewer mirrors once it has a new holder, or only one link left.
 // Short of that they're only priced again each time half are gone, or a popular one would take
 // quadratic time.
-fn Outlook.bring(edit self, end: Endpoint, to: WorkerId) {
-  edit spread = @spreads[end]
-  if spread.holders.add(to) or 2 * spread.left <= spread.links.size {
-    spread.links.retain(link => @staying.has(link))
-    for link in copy spread.links { @enqueue(link) }
+fn Trimmer.bring(edit self, end: Endpoint, to: WorkerId) {
+  edit held = @ends[end]
+  if held.holders.add(to) or 2 * held.left <= held.links.size {
+    held.links.retain(link => @staying.has(link))
+    for link in copy held.links { @enqueue(link) }
   }
 }

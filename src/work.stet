@@ -73,7 +73,7 @@ pub fn Work.perform(edit self, task: Task, letters: [Letter]) -> Mail {
     :begin(plan) => @begin(plan, edit mail)
     :share_loads => @share_loads(edit mail)
     :balance => @balance(input, edit mail)
-    :relieve(giver) => @relieve(giver, edit mail)
+    :offer_all_room(giver) => @offer_all_room(giver, edit mail)
     :trim(giver) => if giver == @id { @trim(input, edit mail) }
     :offer_room(pass) => @offer_room(pass, edit mail)
     :shed => @shed(input, edit mail)
@@ -160,7 +160,7 @@ fn Work.balance(edit self, input: Input, edit mail: Mail) {
   @give(balance.moves(@shard.links.keys(), @rosters, offers), edit mail)
 }
 
-fn Work.relieve(self, giver: WorkerId, edit mail: Mail) {
+fn Work.offer_all_room(self, giver: WorkerId, edit mail: Mail) {
   claim mail.has_same_links(old mail)
 
   // It offers all its room, and no more.
