@@ -20,8 +20,12 @@ pub data Policy { slack: u16, sheds_mirrors: Bool }
 
 pub data NoWorkers { round: Int }
 
-// A worker that was dropped, and the step in which it fell silent.
-pub data Dropped { worker: WorkerId, task: Task }
+// A worker that was dropped, the task at which it fell silent, and the last step that it was called
+// to.
+pub data Dropped { worker: WorkerId, task: Task, last_step: Int }
+
+// What the board does when its deadline passes: the packets to send, and whom it has just dropped.
+pub data Decision { packets: List<Packet>, dropped: List<Dropped> = [] }
 
 // When a worker was last heard from, and the first step that it has been called to since.
 data Silence { since: Int, task: Task? = none }
@@ -53,7 +57,7 @@ pub type Board {
   told: Told = Told {},
   newcomers: Set<WorkerId> = Set(),          // The members that haven't finished a round yet.
   silences: Map<WorkerId, Silence> = Map(),  // One for each member. They outlast an attempt.
-  dropped: List<Dropped> = [],
+  dropped_this_round: List<Dropped> = [],
   mailbox: Mailbox = Mailbox(board_address),
   attempt: Attempt? = none,
 }
@@ -99,7 +103,7 @@ pub fn Board.admit(edit self, worker: WorkerId) {
   @newcomers.add(worker)
 }
 
-// This, `receive` and `time_out` return the packets to send.
+// This and `receive` return the packets to send.
 pub fn Board.start_round(edit self, now: Int) -> List<Packet> {
   @round += 1
   @outcome = none
@@ -125,25 +129,32 @@ pub fn Board.receive(edit self, packet: Packet, now: Int) -> List<Packet> {
   @start_step(now)
 }
 
-// Asks every worker again, even those that are done, since a busy one may be waiting for one that
-// has failed since it finished.
-pub fn Board.time_out(edit self, now: Int) -> List<Packet> {
+// Drops the workers that have been silent for too long, and starts the round over. If there are
+// none, it asks every worker again, even those that are done, since a busy one may be waiting for
+// one that has failed since it finished.
+pub fn Board.time_out(edit self, now: Int) -> Decision {
   silent = @members.filter(worker => now - @silences[worker].since >= patience)
-  if silent.is_empty() { return @call_step(now) }
+  if silent.is_empty() { return Decision { packets: @call_step(now) } }
+  dropped = @drop_members(silent)
 
+  // Mail is only read in the step after it was sent. So skipping a number makes every node ignore
+  // what was sent in the abandoned step, even if a dropped worker is alive and sends it later.
+  _ = @mailbox.open(@mailbox.step + 1)
+  Decision { packets: @start_attempt(now), dropped }
+}
+
+fn Board.drop_members(edit self, silent: [WorkerId]) -> List<Dropped> {
+  var dropped = List<Dropped>()
   for worker in silent {
     task = @silences[worker].task else panic("every member is called in every retry interval")
-    @dropped.push(Dropped { worker, task })
+    dropped.push(Dropped { worker, task, last_step: @mailbox.step })
     @silences.swap_remove(worker)
     @newcomers.swap_remove(worker)
   }
 
   @members.retain(worker => @silences.has(worker))
-
-  // Mail is only read in the step after it was sent. So skipping a number makes every node ignore
-  // what was sent in the abandoned step, even if a dropped worker is alive and sends it later.
-  _ = @mailbox.open(@mailbox.step + 1)
-  @start_attempt(now)
+  @dropped_this_round.extend(dropped)
+  dropped
 }
 
 fn Board.start_attempt(edit self, now: Int) -> List<Packet> {
@@ -361,5 +372,5 @@ fn Board.publish(edit self) {
   @newcomers.clear()
   @pins.shrink_to_fit()  // Or each round's copy would be as large as the most pins there ever were.
   @told = Told { pins: @pins, members: @members }
-  @outcome = Outcome { plan: attempt.plan, changes, dropped: replace(edit @dropped, []) }
+  @outcome = Outcome { plan: attempt.plan, changes, dropped: replace(edit @dropped_this_round, []) }
 }

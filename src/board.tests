@@ -42,7 +42,7 @@ test "a silent worker is called 40 times before it's dropped" {
   var board = started_board(), calls = 1
   while board.members.has(2) {
     board.hear(1, :done, board.deadline)
-    calls += board.time_out(board.deadline).count(packet => packet.to == 2)
+    calls += board.time_out(board.deadline).packets.count(packet => packet.to == 2)
   }
 
   expect calls == 40
@@ -66,7 +66,7 @@ test "each worker is dropped for its own silence, whatever the others do" (
 ) {
   workers: List<WorkerId> = [1, 2, 3, 4]
   var board = Board(workers, Policy { slack: 20, sheds_mirrors: true }), now = 0
-  var calls = board.start_round(now)
+  var calls = board.start_round(now), dropped = List<Dropped>()
   var last_word = Map.of(workers, worker => (worker, now)), missed = Map<WorkerId, List<Task>>()
   while board.members != [1] {
     now += delay
@@ -83,13 +83,15 @@ test "each worker is dropped for its own silence, whatever the others do" (
 
     if calls.is_empty() {
       now = board.deadline
-      calls = board.time_out(now)
+      decision = board.time_out(now)
+      calls = decision.packets
+      dropped += decision.dropped
       expect board.members == workers.filter(worker => now - last_word[worker] < 800)
     }
   }
 
-  expect board.dropped.size == 3
-  for drop in board.dropped {
+  expect dropped.size == 3 and dropped == board.dropped_this_round
+  for drop in dropped {
     expect missed[drop.worker].size == 40 and drop.task == missed[drop.worker][0]
   }
 }

@@ -1,4 +1,6 @@
 // What becomes of a worker that crashes or stalls. The other tests of whole runs are in trials/.
+import ./fleet { Mishap }
+import ./plan { WorkerId }
 import ./protocol { Entry }
 import ./trials/harness { Draw, Few, script, trial }
 import ./work { Work }
@@ -9,7 +11,9 @@ pub fn watch_round(edit cluster: Cluster, watch: fn(Cluster, Packet)) -> Round {
 }
 
 // Returns none if the worker has crashed, or hasn't begun a round.
-pub fn work_of(cluster: Cluster, id: WorkerId) -> read Work? { (try cluster.workers.get(id)).work }
+pub fn work_of(cluster: Cluster, id: WorkerId) -> read Work? {
+  (try cluster.fleet.workers.get(id)).work
+}
 
 test "a crashed worker is never heard from again" {
   var run = trial(3)
@@ -32,7 +36,7 @@ test "packets to and from a stalled worker are held until it's dropped, and then
   ]
 
   for packet in held { cluster.deliver(packet) }
-  cluster.release_dropped()
+  cluster.fleet.wake_all_but(cluster.board.members, edit cluster.network)
   expect cluster.network.wait(1000) is none
 
   var late = List<Packet>()
@@ -94,7 +98,7 @@ test "stalled workers don't pile up in memory" {
     run.round()
 
     // The latest may still be answering its mail.
-    expect run.cluster.workers.all((id, _) => id >= worker)
+    expect run.cluster.fleet.workers.all((id, _) => id >= worker)
   }
 }
 
@@ -105,7 +109,7 @@ test "dropped workers don't pile up within one round either" {
   }
 
   round = cluster.run_watched_round((seen, _) => {
-    expect seen.workers.size <= seen.board.members.size + 3
+    expect seen.fleet.workers.size <= seen.board.members.size + 3
   })
 
   expect round.outcome.dropped.size == 30
@@ -123,10 +127,11 @@ type Census {
 
 fn Census.watch(edit self, cluster: Cluster, packet: Packet) {
   if packet.to != board_address and @mishaps.get(packet.to) != :crash {
-    expect cluster.workers.has(packet.to)
+    expect cluster.fleet.workers.has(packet.to)
   }
 
-  if cluster.board.members != @members or cluster.stalled.any((_, held) => not held.is_empty()) {
+  if cluster.board.members != @members
+      or cluster.fleet.stalled.any((_, held) => not held.is_empty()) {
     @members = cluster.board.members
     @calm_since = cluster.network.now
   }
@@ -137,7 +142,7 @@ fn Census.round(edit self, edit cluster: Cluster) -> ignorable Bool {
   _ = cluster.run_watched_round((seen, packet) => @watch(seen, packet))
   is_settled = cluster.network.now - @calm_since > settling_ticks
   if is_settled {
-    expect cluster.workers.all((id, _) => cluster.board.members.has(id))
+    expect cluster.fleet.workers.all((id, _) => cluster.board.members.has(id))
   }
 
   is_settled

@@ -1,6 +1,6 @@
 // Reads a script, which says what happens to the job board and when it scores a round.
 import random
-import ./cluster { Mishap, Outage }
+import ./fleet { Mishap, Outage }
 import ./generate
 import ./graph { Amendment, Endpoint, Fit, Id, Link, Pair }
 import ./linked { Kind, Linked, Range }

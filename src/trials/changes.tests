@@ -1,5 +1,5 @@
 // Links that are removed or refitted.
-import ../cluster { Mishap, Outage }
+import ../fleet { Mishap, Outage }
 import ../graph { Link }
 import ../ledger { Changes }
 import ../network { Faults }

@@ -1,6 +1,7 @@
 // What a round costs once links and pins have gone.
 import sim
-import ../cluster { Cluster, Mishap, Outage }
+import ../cluster { Cluster }
+import ../fleet { Mishap, Outage }
 import ../graph { Amendment, Link, Pair }
 import ../network { Percent }
 import ../pins { Pin }

@@ -1,6 +1,7 @@
 // Workers that crash or stall. cluster.tests has what becomes of one that's dropped.
 import ../board { NoWorkers }
-import ../cluster { Mishap, Outage, watch_round }
+import ../cluster { watch_round }
+import ../fleet { Mishap, Outage }
 import ../network { Faults }
 import ./harness { trial }
 

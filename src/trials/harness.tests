@@ -2,7 +2,8 @@
 // the rules in NOTES.md by looking inside the workers, and not by trusting what they report.
 import random
 import ../board { Outcome, Policy }
-import ../cluster { Cluster, Mishap, Outage, Round, Setup, watch_round, work_of }
+import ../cluster { Cluster, Round, Setup, watch_round, work_of }
+import ../fleet { Mishap, Outage }
 import ../generate
 import ../graph { Amendment, Endpoint, Fit, Link, Pair, Scores }
 import ../layout { Layout, mirrors }

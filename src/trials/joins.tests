@@ -1,5 +1,5 @@
 // Workers that join.
-import ../cluster { Mishap, Outage }
+import ../fleet { Mishap, Outage }
 import ../graph { Link }
 import ../ledger { Changes }
 import ./harness { Few, trial }

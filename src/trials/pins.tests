@@ -1,6 +1,6 @@
 // Pinned masters.
 import random
-import ../cluster { Mishap, Outage }
+import ../fleet { Mishap, Outage }
 import ../graph { Endpoint, Link }
 import ../network { Faults, Percent }
 import ../plan { WorkerId }

@@ -1,5 +1,5 @@
 // Moving links to shed mirrors.
-import ../cluster { Outage }
+import ../fleet { Outage }
 import ../graph { Link }
 import ./harness { trial }
 
