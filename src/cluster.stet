@@ -1,10 +1,11 @@
 // Runs the board and the workers on the simulated network. Nodes affect each other only by packets.
 import random
-import ./board { Board, Outcome, Policy }
+import ./board { Board, Outcome }
 import ./fleet { Fleet, Outage }
 import ./graph { Amendment, Link }
 import ./network { Faults, Network, Traffic }
 import ./pins { Pin }
+import ./planner { Policy }
 import ./protocol { Packet, board_address }
 
 pub data Setup { workers: Int, policy: Policy, faults: Faults, seed: Int }

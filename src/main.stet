@@ -4,6 +4,7 @@ import system
 import ./board
 import ./cluster { Cluster, Setup }
 import ./network { Faults, Percent }
+import ./planner { Policy }
 import ./report
 import ./script { Command }
 import ./single_machine { SingleMachine }
@@ -34,7 +35,7 @@ fn read_script(options: Options) -> List<Command> {
 fn run(commands: [Command], options: Options) {
   var cluster = Cluster(Setup {
     workers: options.workers,
-    policy: board.Policy { slack: options.slack, sheds_mirrors: not options.keep_mirrors },
+    policy: Policy { slack: options.slack, sheds_mirrors: not options.keep_mirrors },
     faults: Faults { loss: options.loss, repeats: options.repeats },
     seed: options.seed,
   })

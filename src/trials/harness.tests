@@ -1,7 +1,7 @@
 // Runs a cluster for the tests in this folder and in cluster.tests. Every round is checked against
 // the rules in NOTES.md by looking inside the workers, and not by trusting what they report.
 import random
-import ../board { Outcome, Policy }
+import ../board { Outcome }
 import ../cluster { Cluster, Round, Setup, watch_round, work_of }
 import ../fleet { Mishap, Outage }
 import ../generate
@@ -11,6 +11,7 @@ import ../ledger { Changes }
 import ../network { Faults, Percent }
 import ../pins { Pin }
 import ../plan { Members, WorkerId }
+import ../planner { Policy }
 import ../protocol { Packet, Task, board_address }
 import ../single_machine
 import ../work { Work }
