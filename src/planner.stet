@@ -1,5 +1,5 @@
 // Plans each try at a round for the board: which steps it has, and what the board sends in them.
-import ./graph { Endpoint, Link }
+import ./graph { Endpoint, Link, Revision }
 import ./ledger { Ledger }
 import ./mailbox { Mail }
 import ./pins { Pin, Pinned }
@@ -64,11 +64,14 @@ pub fn Planner.agenda(self, plan: Plan, ledger: Ledger, pinned: Pinned) -> List<
   // The revisions and pins go out first, so they're read before any link moves or any master is
   // appointed.
   claim result.first() is some(first) and every to: WorkerId {
-    first.mail.to(to) == revisions_for(plan, ledger, to) + @pins_for(plan, pinned, to)
+    first.mail.to(to)
+      == revisions_for(plan, ledger.revisions, to) + pins_for(plan, @untold_pins(plan, pinned), to)
   }
 
-  var news = mail_revisions(plan, ledger)
-  @post_pins(plan, pinned, edit news)
+  // Every try sends all the news again, since the workers undo a try that's abandoned.
+  var news = Mail()
+  post_revisions(plan, ledger.revisions, edit news)
+  post_pins(plan, @untold_pins(plan, pinned), edit news)
   var orders: List<Order> = [Order { task: :begin(plan), mail: news }]
   if not ledger.revisions.is_empty() { orders += steps([:announce, :appoint]) }
 
@@ -103,24 +106,36 @@ fn steps(tasks: [Task]) -> List<Order> {
 }
 
 // The revisions of a worker's own links, once each, unless it has been dropped.
-spec fn revisions_for(plan: Plan, ledger: Ledger, worker: WorkerId) -> [Entry] {
-  ledger.revisions
+spec fn revisions_for(plan: Plan, revisions: [(WorkerId, Revision)], worker: WorkerId) -> [Entry] {
+  revisions
     .filter(news => news.0 == worker and plan.members.has(worker))
     .map(news => Entry.revision(news.1))
 }
 
-// Every try sends these again, since the workers undo a try that's abandoned.
-fn mail_revisions(plan: Plan, ledger: Ledger) -> Mail {
-  claim every link: Link { result.copies(link) == 0 }
-  claim every to: WorkerId { result.to(to) == revisions_for(plan, ledger, to) }
-
-  present = Set.of(plan.members)
-  var mail = Mail()
-  for (owner, revision) in ledger.revisions {
-    if present.has(owner) { mail.post(owner, :revision(revision)) }
+fn post_revisions(plan: Plan, revisions: [(WorkerId, Revision)], edit mail: Mail) {
+  claim mail.has_same_links(old mail)
+  claim every to: WorkerId {
+    mail.to(to) == (old mail).to(to) + revisions_for(plan, revisions, to)
   }
 
-  mail
+  present = Set.of(plan.members)
+  for (owner, revision) in revisions {
+    if present.has(owner) { mail.post(owner, :revision(revision)) }
+  }
+}
+
+// The pins of the endpoints whose home is this worker.
+spec fn pins_for(plan: Plan, untold: [Pin], worker: WorkerId) -> [Entry] {
+  untold.filter(pin => plan.home(pin.endpoint) == worker).map(pin => Entry.pin(pin))
+}
+
+fn post_pins(plan: Plan, untold: [Pin], edit mail: Mail) {
+  claim mail.has_same_links(old mail)
+  claim every to: WorkerId {
+    mail.to(to) == (old mail).to(to) + pins_for(plan, untold, to)
+  }
+
+  for pin in untold { mail.post(plan.home(pin.endpoint), :pin(pin)) }
 }
 
 // The pins that the homes lack. Any change of members empties their directories, and then that's
@@ -136,22 +151,6 @@ fn Planner.untold_pins(self, plan: Plan, pinned: Pinned) -> List<Pin> {
 
   if plan.members.value != @told.members { return pins.differences(Map(), pinned) }
   pins.differences(@told.pins, pinned)
-}
-
-spec fn Planner.pins_for(self, plan: Plan, pinned: Pinned, worker: WorkerId) -> [Entry] {
-  @untold_pins(plan, pinned)
-    .filter(pin => plan.home(pin.endpoint) == worker)
-    .map(pin => Entry.pin(pin))
-}
-
-// Every try sends these again too.
-fn Planner.post_pins(self, plan: Plan, pinned: Pinned, edit mail: Mail) {
-  claim mail.has_same_links(old mail)
-  claim every to: WorkerId {
-    mail.to(to) == (old mail).to(to) + @pins_for(plan, pinned, to)
-  }
-
-  for pin in @untold_pins(plan, pinned) { mail.post(plan.home(pin.endpoint), :pin(pin)) }
 }
 
 // The workers above the limit take turns, so each can choose from all the room that's left.
