@@ -1,5 +1,5 @@
 type Few = Int where 0 <= it <= 3
-type Step = add(Few, Few) | remove(Few, Few) | close(Kind, Few, Few)
+type Step = add(Few, Few) | remove(Few, Few) | close(of_seekers: Bool, Few, Few)
 
 test "agrees with a plain set of pairs" (steps: List<Step>) {
   var linked = Linked(), model = Set<Pair>()
@@ -11,12 +11,14 @@ test "agrees with a plain set of pairs" (steps: List<Step>) {
         pair = Pair { seeker, vacancy }
         expect linked.remove(pair) == model.swap_remove(pair)
       }
-      :close(kind, first, more) => {
+      :close(of_seekers, first, more) => {
+        last = first + more
         inside = model.filter(pair => {
-          first <= (if kind is :seeker { pair.seeker } else { pair.vacancy }) <= first + more
+          first <= (if of_seekers { pair.seeker } else { pair.vacancy }) <= last
         })
 
-        closed = linked.close(Range { kind, first, last: first + more })
+        closed =
+          linked.close(if of_seekers { :seekers(first, last) } else { :vacancies(first, last) })
         expect closed.size == inside.size and Set.of(closed) == inside
         model.remove_all(inside)
       }

@@ -3,7 +3,7 @@ import random
 import ./fleet { Mishap, Outage }
 import ./generate
 import ./graph { Amendment, Endpoint, Fit, Id, Link, Pair }
-import ./linked { Kind, Linked, Range }
+import ./linked { Linked, Range }
 import ./pins { Pin }
 
 pub type Command = arrive(Link) | amend(Amendment) | pin(Pin) | join | outage(Outage) | rounds(Int)
@@ -163,11 +163,10 @@ fn parse_link(operands: [Str]) -> Link? {
 }
 
 fn parse_pair(operands: [Str]) -> Pair? {
-  [seeker, vacancy] = operands else return none
-  Pair {
-    seeker: try parse_number(try seeker.strip_prefix("s")),
-    vacancy: try parse_number(try vacancy.strip_prefix("v")),
-  }
+  [first, second] = operands else return none
+  :seeker(seeker) = try parse_endpoint(first) else return none
+  :vacancy(vacancy) = try parse_endpoint(second) else return none
+  Pair { seeker, vacancy }
 }
 
 // One endpoint is a range by itself.
@@ -178,23 +177,19 @@ fn parse_range(operands: [Str]) -> Range {
     else => fail Problem.bad_close
   }
 
-  (kind, first) = parse_kind_and_id(from) else fail Problem.bad_close
-  (last_kind, last) = parse_kind_and_id(to) else fail Problem.bad_close
-  if kind != last_kind { fail Problem.mixed_range }
-  if first > last { fail Problem.backward_range }
-  Range { kind, first, last }
-}
-
-fn parse_endpoint(word: Str) -> Endpoint? {
-  match try parse_kind_and_id(word) {
-    (:seeker, id) => :seeker(id)
-    (:vacancy, id) => :vacancy(id)
+  start = parse_endpoint(from) else fail Problem.bad_close
+  end = parse_endpoint(to) else fail Problem.bad_close
+  match (start, end) {
+    (:seeker(first), :seeker(last)) if first <= last => :seekers(first, last)
+    (:vacancy(first), :vacancy(last)) if first <= last => :vacancies(first, last)
+    (:seeker(_), :vacancy(_)) | (:vacancy(_), :seeker(_)) => fail Problem.mixed_range
+    else => fail Problem.backward_range
   }
 }
 
-fn parse_kind_and_id(word: Str) -> (Kind, Id)? {
-  if word.strip_prefix("s") is some(digits) { return (:seeker, try parse_number(digits)) }
-  (:vacancy, try parse_number(try word.strip_prefix("v")))
+fn parse_endpoint(word: Str) -> Endpoint? {
+  if word.strip_prefix("s") is some(digits) { return :seeker(try parse_number(digits)) }
+  :vacancy(try parse_number(try word.strip_prefix("v")))
 }
 
 // A count that's left out is 1.
