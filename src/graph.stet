@@ -39,3 +39,16 @@ pub fn Endpoint.label(self) -> Text {
     :vacancy(id) => "v{id}"
   }
 }
+
+// Endpoints are sorted in two opposite orders, and changing either would change the output. Pins
+// are mailed in this one, which decides which packets are lost or delayed.
+pub table seekers_first(endpoint: Endpoint) -> (Int, Id) {
+  :seeker(id)  => (0, id)
+  :vacancy(id) => (1, id)
+}
+
+// The report lists equal scores in this order, which isn't the one that pins are mailed in.
+pub table vacancies_first(endpoint: Endpoint) -> (Int, Id) {
+  :vacancy(id) => (0, id)
+  :seeker(id)  => (1, id)
+}

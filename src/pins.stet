@@ -1,6 +1,6 @@
 // The workers that have been asked for as masters. The board keeps these, since it never fails, and
 // tells each endpoint's home.
-import ./graph { Endpoint }
+import ./graph { Endpoint, seekers_first }
 import ./plan { WorkerId }
 
 // Pins an endpoint to a worker, or unpins it if there's no worker.
@@ -34,17 +34,12 @@ pub fn differences(was: Pinned, now: Pinned) -> List<Pin> {
 
 fn changed(was: Pinned, now: Pinned) -> List<Endpoint> {
   claim every end: Endpoint { result.has(end) == (was.get(end) != now.get(end)) }
-  claim result.strictly_sorted((a, b) => rank(a) < rank(b))
+  claim result.strictly_sorted((a, b) => seekers_first(a) < seekers_first(b))
 
   gone = was.keys().filter(endpoint => not now.has(endpoint))
   fresh = now.keys().filter(endpoint => was.get(endpoint) != now.get(endpoint))
   prove (gone + fresh).all_distinct(endpoint => endpoint)
-  (gone + fresh).sorted_by(rank)
-}
-
-table rank(endpoint: Endpoint) -> (Int, Int) {
-  :seeker(id)  => (0, id)
-  :vacancy(id) => (1, id)
+  (gone + fresh).sorted_by(seekers_first)
 }
 
 // Maps are equal whatever the order of their entries, which is all that's left of how they came
@@ -54,5 +49,9 @@ pub proof fn history_is_ignored(was: Pinned, now: Pinned, also_was: Pinned, also
 
   claim differences(was, now) == differences(also_was, also_now)
 
-  same_members_sorted(changed(was, now), changed(also_was, also_now), (a, b) => rank(a) < rank(b))
+  same_members_sorted(
+    changed(was, now),
+    changed(also_was, also_now),
+    (a, b) => seekers_first(a) < seekers_first(b),
+  )
 }

@@ -24,3 +24,8 @@ test "the differences turn the earlier pins into the later, and each is needed" 
 
   expect pinned == now
 }
+
+test "the differences list seekers first, and then go by number" {
+  now: Pinned = Map.of_pairs([(Endpoint.vacancy(1), 1), (:seeker(10), 1), (:seeker(9), 1)])
+  expect differences(Map(), now).map(pin => pin.endpoint.label()) == ["s9", "s10", "v1"]
+}

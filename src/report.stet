@@ -1,5 +1,6 @@
 // The text that the command prints for each round.
 import ./cluster { Round }
+import ./graph { vacancies_first }
 import ./ledger { Ledger }
 import ./pins { Pinned }
 import ./protocol { Task }
@@ -66,12 +67,9 @@ fn traffic_lines(round: Round) -> List<Text> {
   ]
 }
 
-// Ties go to vacancies, and then to the lower number.
 fn score_lines(ledger: Ledger, pinned: Pinned, top: Size) -> List<Text> {
-  ranked = ledger.results.entry_list().sorted_by(entry => match entry.key {
-    :vacancy(id) => (-entry.value.verdict.score, 0, id)
-    :seeker(id) => (-entry.value.verdict.score, 1, id)
-  })
+  ranked = ledger.results.entry_list()
+    .sorted_by(entry => { (-entry.value.verdict.score, vacancies_first(entry.key)) })
 
   var lines: List<Text> = ["  scores   the same as a single machine's"]
   for entry in ranked.first_items(top) {
