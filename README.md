@@ -1,20 +1,72 @@
 # Mirrors for Popular Jobs
 
-Simulates workers that score a job board's graph of seekers and vacancies. Each link lives on one
-worker. An endpoint that's used on several has one master, and mirrors on the rest. The workers place
-arriving links, remove and refit them, move them to shed mirrors, and carry on as machines join or fail,
-over a network that delays, reorders, loses and repeats packets. The same script and options always give
-the same output.
+This program simulates a cluster of workers that score a job board's seekers and vacancies. It's for seeing
+what it costs to spread such a graph over several machines, when a few vacancies are far more popular than
+the rest. You give it a script of what happens, and it prints each round's scores, mirrors and traffic.
 
-## Running it
+- An **endpoint** is a seeker, such as s1, or a vacancy, such as v2.
+- A **link** joins a seeker to a vacancy. Its **fit**, from 1 to 100, says how well they suit each other.
+- A **score** is an endpoint's PageRank in whole points, weighted by fit. Each **round** works it out again.
+- A **worker**, such as w1, holds some of the links, up to a **limit**. Each link lives on just one worker.
+- Every worker that holds one of an endpoint's links keeps a copy of that endpoint. One of them is its
+  **master**, and the other copies are **mirrors**. In each round the mirrors send the master their partial
+  scores, and the master adds them up and sends back the new score. So fewer mirrors mean less traffic.
+- The **board** keeps the list of links, calls the steps of each round and publishes the scores.
+
+The workers place new links, move links to shed mirrors, and carry on as machines join or fail. Their network
+can delay, reorder, lose and repeat packets, and its time is counted in ticks. The same script and options
+always give the same output.
+
+## A first run
+
+The script examples/small.txt makes three links and scores a round. Then a worker crashes, and it scores another.
+
+    link s1 v1 60
+    link s1 v2 30
+    link s2 v1 40
+    round
+    fail w2
+    round
+
+Build the program, and run that script on two workers:
 
     stet build
-    tmp/main examples/demo.txt
-    tmp/main examples/demo.txt --loss 20 --repeats 10 --keep-mirrors
-    printf 'link s1 v1 60\nlink s1 v2 30\nlink s2 v1 40\nround\n' | tmp/main - --workers 2 --all
+    tmp/main examples/small.txt --workers 2 --all
 
-`--help` lists the options. A script has one command on each line, and `#` starts a comment.
-A line ends at a line feed, a carriage return, or a carriage return and then a line feed, in any mix.
+It prints this:
+
+    round 1: 2 workers, 3 links, 4 endpoints, 1 mirror
+      links    3 placed, 0 recovered, 0 moved
+      loads    w1=2 w2=1 (limit 2)
+      traffic  92 packets in 159 ticks, 0 lost, 0 repeated
+      entries  3 link, 11 directory, 1 partial, 1 update, 7 result
+      scores   the same as a single machine's
+        v1          15666  2 links, master w1, 1 mirror
+        s1          15100  2 links, master w1, 0 mirrors
+        s2           4900  1 link, master w2, 0 mirrors
+        v2           4333  1 link, master w1, 0 mirrors
+    round 2: 1 worker, 3 links, 4 endpoints, 0 mirrors
+      dropped  w2 fell silent while starting, so the round started over
+      links    0 placed, 1 recovered, 0 moved
+      loads    w1=3 (limit 3)
+      traffic  162 packets in 930 ticks, 0 lost, 0 repeated
+      entries  1 link, 0 directory, 0 partial, 0 update, 5 result
+      scores   the same as a single machine's
+        v1          14221  2 links, master w1, 0 mirrors
+        s1          13172  2 links, master w1, 0 mirrors
+        s2           6826  1 link, master w1, 0 mirrors
+        v2           5778  1 link, master w1, 0 mirrors
+
+In round 1, each worker holds one of v1's two links, so both have a copy of v1. Its master is w1, and w2 has
+the mirror. In round 2, the board drops w2 and its link goes to w1, so no mirror is left.
+
+For a larger run, try `tmp/main examples/demo.txt`, and add `--loss 20 --repeats 10` for a bad network.
+`--help` lists the options, and `-` in place of the file reads the script from standard input.
+
+## Writing a script
+
+A script has one command on each line, and `#` starts a comment. A line ends at a line feed, a carriage
+return, or a carriage return and then a line feed, in any mix.
 
 | Command | What happens |
 |-|-|
@@ -32,9 +84,36 @@ A line ends at a line feed, a carriage return, or a carriage return and then a l
 | `round`, `round 5` | One round is scored, or five. |
 
 The exit code is 1 if no worker is left, 2 for a bad script or option, and 3 if output was lost.
-Only memory limits the numbers of workers and links, and running out of it exits with 102.
-Traffic grows at least with the square of the workers. A join makes each tell every other its load, which
-for 2000 of them takes 8 million packets and 1 GB.
+NOTES.md has the finer rules.
+
+## Reading the output
+
+Links are *placed* when they're new, *recovered* from a dropped worker, or *moved* between workers.
+If any link of the round before is gone or has another fit, a line such as `changes  3 removed, 1 refitted`
+follows. Only the difference between the two rounds counts. The `loads` line says how many links each worker
+holds, and the limit.
+
+*Entries* are what the packets carried: links and changes to them, news of who holds what and of pins,
+partial scores for masters, updates for mirrors, and results for the board. Each mirror costs one partial and
+one update a round, unless they have to be sent again. `--brief` leaves out the `traffic` and `entries` lines,
+for comparing runs. The three highest scores are listed, and `--top N` or `--all` lists more.
+
+A master that's the endpoint's pinned worker is shown as `master w2 (pinned)`. A pin never moves a link, and
+a master has to hold one. So while the pinned worker has none of the endpoint's links, or has been dropped,
+the usual master is shown with no mark.
+
+A score starts at 10000. In each round, an endpoint splits its score among its links in proportion to
+their fit, rounding each part down. Its new score is 1500, plus 85% of what its links bring it, rounded
+down. Points flow back and forth between seekers and vacancies, so scores swing at first and settle
+over a few dozen rounds. An endpoint with no links has no score, and starts again if it returns.
+
+## Keeping the loads even
+
+The loads are evened out when a worker joins, but shedding looks only at mirrors and the limit. So it may undo
+the evening out, in that round or later, and even leave the newcomer with no links. To keep the loads even,
+use `--slack 0`, which holds every worker to an even share, rounded up. Or use `--keep-mirrors`, which turns
+shedding off, though new links can still fill a worker up to the limit. Either way there will usually be more
+mirrors.
 
 ## How much loss the workers can bear
 
@@ -52,39 +131,24 @@ cluster has more workers to be unlucky, and longer rounds, so it bears less loss
 At the loss that it bears, no run dropped a worker, but at a point or two more, a few did. It's a matter of chance,
 which adds up over the rounds, so allow less for a long run. The scores stay right while any worker is left.
 
-## Reading the output
+## Time and memory
 
-    round 4: 4 workers, 11555 links, 4986 endpoints, 2258 mirrors
-      dropped  w2 fell silent while placing links, so the round started over
-      links    1587 placed, 2103 recovered, 227 moved
-      loads    w1=2898 w3=2891 w4=2886 w5=2880 (limit 3466)
-      traffic  1150 packets in 1296 ticks, 0 lost, 0 repeated
-      entries  8501 link, 20537 directory, 2258 partial, 2258 update, 8903 result
-      scores   the same as a single machine's
-        v1        1468765  915 links, master w5, 3 mirrors
+Only memory limits the numbers of workers and links, and running out of it exits with 102. Traffic grows at
+least with the square of the workers. These figures were measured by hand, and are only a guide.
 
-Links are *placed* when they're new, *recovered* from a dropped worker, or *moved* between workers.
-If any link of the round before is gone or has another fit, a line such as `changes  3 removed, 1 refitted`
-follows. Only the difference between the two rounds counts.
-
-*Entries* are what the packets carried: links and changes to them, news of who holds what and of pins,
-partial scores for masters, updates for mirrors, and results for the board. Each mirror costs one partial and
-one update a round, unless they have to be sent again. `--brief` leaves out the `traffic` and `entries` lines,
-for comparing runs. The three highest scores are listed, and `--top N` or `--all` lists more.
-
-A master that's the endpoint's pinned worker is shown as `master w2 (pinned)`. A pin never moves a link, and
-a master has to hold one. So while the pinned worker has none of the endpoint's links, or has been dropped,
-the usual master is shown with no mark.
-
-A score starts at 10000. In each round, an endpoint splits its score among its links in proportion to
-their fit, rounding each part down. Its new score is 1500, plus 85% of what its links bring it, rounded
-down. Points flow back and forth between seekers and vacancies, so scores swing at first and settle
-over a few dozen rounds. An endpoint with no links has no score, and starts again if it returns.
+| Run | Cost |
+|-|-|
+| Four rounds of 3.3 million links on 16 workers, with a join and a crash | A minute and 2.9 GB |
+| A join among 2000 workers, each of which tells every other its load | 8 million packets and 1 GB |
+| 120,000 lines of changes to a million links | No measurable difference |
+| Closing half of a million links on 1000 workers, so that many have to trim | 5 to 8 seconds more |
+| A million pins, in three rounds of a million links | About a second and 230 MB more |
+| Replacing a worker 2000 times, on 10,000 links | 14 MB if each stalls, and 12 MB if each crashes |
 
 ## How a round works
 
-The board calls numbered steps (src/board.stet), and the workers do them (src/work.stet). The messages
-are in src/protocol.stet.
+The board plans a round's steps (src/planner.stet) and calls them (src/board.stet), and the workers do them
+(src/work.stet). The messages are in src/protocol.stet.
 
 1. **Revise.** The board tells each worker which of its links have been removed or refitted. It also
    tells each endpoint's home, a worker chosen by a hash, of any pin that it lacks or that has ended.
@@ -101,103 +165,64 @@ are in src/protocol.stet.
 6. **Score.** Mirrors send partial scores to masters, who send new scores back, and to the board.
 
 If a worker falls silent, the board drops it. The others go back to how the last round left them, and
-the round starts over.
-
-Shedding looks only at mirrors and the limit. So it may undo the evening out after a join, in that round or
-later, and even leave the newcomer with no links. To keep the loads even, use `--slack 0`, which holds every
-worker to an even share, rounded up. Or use `--keep-mirrors`, which turns shedding off, though new links can
-still fill a worker up to the limit. Either way there will usually be more mirrors.
+the round starts over. src/fleet.stet follows such a worker until it's freed.
 
 ## What's proved, checked and tested
 
-No rule is proved for a whole run. The proofs cover what the board or a worker does in one step, going by
-what it knows, if the step doesn't stop the program. These are only tested, for every rule:
-- that the steps come in the right order, and that each calls the right proved code;
-- that messages get through before the next step, so that what a worker knows of the loads, the room on
-  offer and who holds what is true;
-- that the workers undo their work when a round starts over;
-- reading the script, passing its lines and the options to the board, and the report, including its masters,
-  `(pinned)` marks, mirror counts and traffic.
+**In short:** single steps are proved, such as that no step of a worker loses or copies a link. No rule is
+proved for a whole run, and neither are the scores. Instead, the program checks every round's scores against a
+single machine's, and stops if they differ. That the steps add up to a correct run, whatever the network and
+the machines do, is only tested. `stet prove` runs the proofs, and `stet test --scripts` runs the tests.
 
-**What's proved of each rule.** They're numbered as in NOTES.md.
+### Proved
+Each proof covers what the board or a worker does in one step, going by what it knows, if the step doesn't
+stop the program. This is the part that's proved of each rule, numbered as in NOTES.md.
 
-1. **Every link counts once in every round, at its latest fit.**
-   - No step of a worker loses or copies a link. It keeps the link or sends it on, unless it's told to remove
-     or refit it. It chooses only its own links to give away, and none twice.
-   - A worker keeps a copy of just the endpoints of its links, with the right count of links and total fit.
-   - The board applies the last change to each pair, and keeps no removed link or earlier fit. The other
-     links stay with their workers, or still wait for one. Each removal or refit is addressed once to the
-     link's worker, in every try at the round, unless that worker has been dropped.
-   - Each try hands out every new link and every link of a dropped worker once, and no other. The board looks
-     up the last published scores for them. Afterward it records each link with the worker that reported
-     gaining it, or else where it was. That workers report their gains is only tested.
-   - A message is kept for sending again until that very message is acknowledged, or the step ends. One that
-     arrives twice is read once. A worker does no work for a repeated or stale call, and doesn't say that
-     it's done while a message is unacknowledged.
-2. **Every score is what a single machine would give.** A worker counts each of its links once at each end,
-   and addresses the points to the worker that it knows as master. The totals are the same however the links
-   are divided. The scores themselves aren't proved, but are checked in every round.
-3. **A new link goes to a worker with room that holds both endpoints, if there is one.** The choice of
-   worker is proved, and each choice allows for the links placed before it. That the link then goes to that
-   worker is only tested.
-4. **Each endpoint has one master, which holds one of its links.** Going by the home's record, the master is
-   the pinned worker if that holds a link. Otherwise it's the one with the most, and a tie goes to the lowest
-   number. The holders and totals that go with that choice are those on record. That there's just one master
-   is checked in every round.
-5. **No worker scores a round with more links than the limit.** This is checked in every round. Of the ways
-   that it's kept, these are proved:
-   - The limit is an even share plus the slack, and leaves room for every link.
-   - Placing sends no worker more links than it has room for. In trimming and shedding, a worker offers no
-     more room than it has, and is sent no more than it offered.
-   - Evening out after a join moves just each worker's excess, and leaves nobody above an even share.
-   - In other rounds, each worker above the limit gets one turn to trim, which leaves it exactly at the limit.
-     That there's enough room on offer, and that trimming adds few mirrors, are only tested.
-6. **Shedding never leaves more mirrors than there were.** Both passes are planned for every round that has
-   links from an earlier one, unless `--keep-mirrors` is given. A pass removes at least one mirror for each
-   worker that moves anything, though they all choose at once. That supposes that the chosen moves are made,
-   and that no worker both gives and takes. That shedding finds any moves at all is only tested.
-7. **A pin lasts until it's replaced or unpinned.** On the board, a pin or an unpin changes that endpoint's
-   pin alone, and nothing else changes any. In every try at a round, each changed pin is addressed to its
-   endpoint's home, and so is every pin if the workers have changed. A home keeps a pin as the endpoint's
-   links come and go. That the homes end up with the same pins as the board is only tested.
-8. **A pin never changes a score.** All that's proved is that a pin doesn't alter the holders, count of links
-   or total fit that a home gives out. The rule is checked in every round, since the single machine is never
-   told of pins.
-9. **A script means the same, whichever line endings it has.** This is only tested, on generated scripts.
-10. **Scripts with the same pins in every round print the same.** The list of pins that the homes are to be
-    told, order included, depends only on the pins before and after, and not on the lines that made them.
-    That the rest of the run is then the same is only tested.
+1. **Links.** No step of a worker loses or copies a link, unless it's told to remove or refit it. The board
+   applies the last change to each pair. Each try at a round addresses each removal or refit once to the link's
+   worker, unless that has been dropped. It hands out every new link and every link of a dropped worker once,
+   and no other. A message is kept until it's acknowledged or its step ends, and is read once if it comes twice.
+2. **Scores.** A worker counts each of its links once at each end, and addresses the points to the worker that
+   it knows as master. The totals are the same however the links are divided.
+3. **Placing.** The worker that's chosen for a new link has room, and holds both endpoints if any with room
+   does. Each choice allows for the links placed before it.
+4. **Masters.** Going by the home's record, the master is the pinned worker if that holds a link. Otherwise
+   it's the one with the most, and a tie goes to the lowest number.
+5. **The limit.** It leaves room for every link, and placing sends no worker more than it has room for. In
+   trimming and shedding, a worker offers no more room than it has, and is sent no more than it offered.
+   Evening out leaves nobody above an even share, and a turn at trimming leaves a worker exactly at the limit.
+6. **Shedding.** A pass removes at least one mirror for each worker that moves anything, provided that the
+   chosen moves are made and that no worker both gives and takes.
+7. **Keeping pins.** On the board, only a pin or an unpin changes a pin, and only that endpoint's. Every try
+   addresses each changed pin to its endpoint's home, and every pin if the workers have changed.
+8. **Pins and scores.** A pin doesn't alter the holders, count of links or total fit that a home gives out.
+9. **Line endings.** Nothing is proved of these.
+10. **The history of pins.** The list of pins that the homes are to be told, order included, depends only on
+    the pins before and after, and not on the lines that made them.
 
-**Checked in every round.** The program stops if one of these fails. It's proved that each check is there,
-but not that it always passes.
-- Every score equals a single machine's. That version is itself only tested, against rounds worked by hand.
-  It's given the same reading of the script, so it can't catch a line that was misread.
-- A worker only scores the endpoints that it knows it's master of, and the board never gets two results for one.
-- The number of links counted matches the record, for each endpoint and in all.
-- A worker is never given a link that it has, or told to send, remove or refit one that it hasn't.
-- No worker scores with more links than the limit.
-- Every link ends the round on record with a worker that hasn't been dropped, and no two report gaining it.
+### Checked in every round
+The program stops if one of these fails. It's proved that each check is there, but not that it always passes.
+- Every score equals that of a single machine, which is never told of pins (rules 2 and 8). It's given the
+  same reading of the script, so it can't catch a line that was misread.
+- The links that were counted match the record, for each endpoint and in all. A worker is never given a link
+  that it has, or told to send, remove or refit one that it hasn't. Every link ends the round on record with a
+  worker that hasn't been dropped, and no two report gaining it (rule 1).
+- A worker only scores the endpoints that it knows it's master of, and the board never gets two results for
+  one (rule 4).
+- No worker scores with more links than the limit (rule 5).
 
-**How whole runs are tested.**
-- Generated runs with loss, repeats, joins, crashes, stalls, removals, refits and pins look inside the
-  workers for rules 1 to 8. They judge each pass of shedding by itself, and each master, in every round.
-- Runs with and without pins put every link on the same worker, if no packets are lost and failures strike at
-  once. Otherwise a pin can change when a worker is dropped, and so where links end up.
-- A worker is failed at each tick of a round, of one in which the limit falls, and of one in which pins
-  change. Stalled workers are seen to wake up and send stale links, scores and results, and the outcome is
-  the same as if they never had.
-- Generated runs that reach the same pins by different lines have the same traffic and results, on a bad network.
-- In generated runs, a dropped worker that hasn't crashed is there for every packet that comes to it, and is
-  gone from memory once things have settled.
-- After links or pins have gone, a round asks for about as much memory as if they'd never come. Its time, and
-  the program's peak memory, are only measured by hand.
-- Each link that trimming picks is compared with every other move that it could have made, on small graphs.
-- How long the board waits for a silent worker is tested to the tick, with several falling silent at
-  different times.
-- That every worker gets its turn to shed is tested for up to 17 workers.
+### Only tested
+- The steps come in the right order, and each calls the right proved code. Messages get through before the
+  next step, so what a worker knows of the loads, the room on offer, the pins and who holds what is true.
+- A link goes to the worker that was chosen, and workers report the links that they gain. They undo their work
+  when a round starts over.
+- Trimming is offered enough room and adds few mirrors, and shedding finds moves to make.
+- A silent worker is dropped on time, and freed once no packet can reach it. Once links or pins have gone, a
+  round asks for about as much memory as if they'd never come.
+- The script and options are read correctly, with any line endings (rule 9). The report is right, including
+  its masters, marks and traffic, and is the same for the same pins (rule 10).
+- The single machine's own scores are right. They're compared with rounds that were worked by hand.
 
-Four rounds of 3.3 million links on 16 workers, with a join and a crash, took a minute and 2.9 GB.
-On a million links, 120,000 lines of changes made no measurable difference. Closing half of the links on
-1000 workers, so that many had to trim, added 5 to 8 seconds.
-A million pins added about a second and 230 MB to three rounds of a million links.
-Replacing a worker 2000 times on 10,000 links took 14 MB if each one stalled, and 12 MB if each crashed.
+The tests in src/trials/ look inside the workers after every round of generated runs, with loss, repeats,
+joins, crashes, stalls, changes and pins. They also fail a worker at each tick of a round. Those in
+src/command/ check what the command prints, and the scripts in test/ run it on up to a million links.

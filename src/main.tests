@@ -100,3 +100,18 @@ test "the demo runs to its end" {
   output = output_of("", demo.utf8_lossy())
   expect output.count("fell silent") == 2 and output.contains("round 6: 3 workers")
 }
+
+const readme: [u8] = embed "../README.md"
+const small: [u8] = embed "../examples/small.txt"
+
+fn as_code_block(text: Str) -> Text {
+  lines = text.lines().map(line => "    {line}\n")
+  "\n\n{lines.join("")}\n"
+}
+
+test "the first run in README.md prints what's shown there" {
+  script = small.utf8_lossy()
+  expect readme.contains(as_code_block(script))
+  expect readme.contains("tmp/main examples/small.txt --workers 2 --all\n")
+  expect readme.contains(as_code_block(output_of("--workers 2 --all", script)))
+}
